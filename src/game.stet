@@ -1,0 +1,41 @@
+// A game's settings, and how far its mail rounds have got.
+
+pub type Name = Text
+  where not it.is_blank() and it.char_count() <= 80, "must have 1 to 80 characters"
+
+pub type ParcelCount = Int where 2 <= it <= 6
+pub type RoundCount = Int where 20 <= it <= 200
+pub type RoundSeconds = Int where 1 <= it <= 7 * 24 * 60 * 60
+
+// The number of a mail round. The first is 1, so 0 is the time before any.
+pub type Round = Int where 0 <= it <= 200
+
+// How many handoffs a parcel's shortest chain has.
+pub type ChainLength = Int where 3 <= it <= 5
+
+pub data Game {
+  name: Name,
+  chain_lengths: List<ChainLength>,  // Every player gets one parcel for each of these.
+  round_seconds: RoundSeconds,
+  last_round: RoundCount,
+  round: Round = 0,  // the latest one that has been made
+  next_round_at: Moment,
+} where round <= last_round
+
+pub fn Game.new(
+  name: Name,
+  parcels: ParcelCount,
+  rounds: RoundCount,
+  round_seconds: RoundSeconds,
+  now: Moment,
+) -> Game {
+  Game {
+    name,
+    chain_lengths: List.filled_by(parcels, i => 3 + i % 3),
+    round_seconds,
+    last_round: rounds,
+    next_round_at: now + Duration.from_seconds(round_seconds),
+  }
+}
+
+pub fn Game.is_over(self) -> Bool { @round == @last_round }

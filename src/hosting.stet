@@ -1,0 +1,48 @@
+// The routes by which the mailroom hosts games.
+import json { Json }
+import server/http { Created, Reply, Request, Response, Staff }
+import server/verbs { Verbs }
+import ./game { Game, Name, ParcelCount, RoundCount, RoundSeconds }
+import ./state { database }
+
+pub fn add_routes(edit router: http.Router<Text>) { router.write("POST /games", open_game) }
+
+data GameView {
+  id: Text,
+  name: Text,
+  chain_lengths: List<Int>,
+  round: Int,
+  rounds: Int,
+  round_seconds: Int,
+  next_round_at: Moment?,
+}
+
+GameView is Json { writes_null = true }
+
+fn view_game(id: Str, game: Game) -> GameView {
+  GameView {
+    id,
+    name: game.name,
+    chain_lengths: game.chain_lengths.map(length => Int(length)),
+    round: game.round,
+    rounds: game.last_round,
+    round_seconds: game.round_seconds,
+    next_round_at: if game.is_over() { none } else { game.next_round_at },
+  }
+}
+
+data NewGame is Json {
+  name: Name,
+  parcels: ParcelCount = 3,
+  rounds: RoundCount = 60,
+  round_seconds: RoundSeconds = 12 * 60 * 60,
+}
+
+fn open_game(caller: Staff<Text>, request: Request, new: NewGame) -> Response {
+  database.write(request, caller, (state, tx) => {
+    id = tx.new_id()
+    game = Game(new.name, new.parcels, new.rounds, new.round_seconds, tx.now)
+    state.games.insert(id, game)
+    Created(view_game(id, game)).respond()
+  })
+}
