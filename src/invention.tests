@@ -1,13 +1,9 @@
 import graph
 import ./firm { ties }
-
-fn firm_from(seed: Int) -> Firm {
-  var rng = random.new(seed)
-  invent_firm(edit rng)
-}
+import ./sample { invented_firm }
 
 test "a firm has thousands of people, each with a name of their own" {
-  people = firm_from(1).people
+  people = invented_firm(1).people
   expect people.size == 3000
   expect Set.of(people.map(person => person.name)).size == 3000
   expect Set.of(people.map(person => person.team)).size == 600
@@ -15,7 +11,7 @@ test "a firm has thousands of people, each with a name of their own" {
 }
 
 test "acquaintance is mutual, and comes from something that two people share" {
-  people = firm_from(each(0..5)).people
+  people = invented_firm(each(0..5)).people
   for id, person in people {
     expect not person.knows.has(id) and Set.of(person.knows).size == person.knows.size
     for other in person.knows {
@@ -26,7 +22,7 @@ test "acquaintance is mutual, and comes from something that two people share" {
 }
 
 test "teammates know each other, as do those who share two of a floor, a club and a former job" {
-  people = firm_from(2).people
+  people = invented_firm(2).people
   for person in people[..100] {
     for id, other in people {
       shared = [
@@ -43,13 +39,13 @@ test "teammates know each other, as do those who share two of a floor, a club an
 }
 
 test "everyone can be reached, and nobody knows more than fits on a page" {
-  people = firm_from(each(0..5)).people
+  people = invented_firm(each(0..5)).people
   links = graph.Graph.of_lists(people.map(person => person.knows.map(id => Int(id))))
   expect links.reachable([0]).size == people.size
   expect people.all(person => 4 <= person.knows.size <= 40)
 }
 
 test "the seed decides the firm" {
-  expect firm_from(1) == firm_from(1)
-  expect firm_from(1) != firm_from(2)
+  expect invented_firm(1) == invented_firm(1)
+  expect invented_firm(1) != invented_firm(2)
 }
