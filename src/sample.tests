@@ -1,7 +1,10 @@
-// Firms for tests.
+// Firms and parcels for tests.
 import random
+import ./deal { Deal }
+import ./description { Description }
 import ./firm { Firm, Person, PersonId }
 import ./invention
+import ./parcel { Parcel }
 
 pub fn invented_firm(seed: Int) -> Firm {
   var rng = random.new(seed)
@@ -31,4 +34,11 @@ pub fn small_firm(size: Size, links: [(PersonId, PersonId)]) -> Firm {
 // Each person knows the one before and the one after.
 pub fn corridor(size: Size) -> Firm {
   small_firm(size, List.filled_by(size - 1, id => (PersonId(id), PersonId(id + 1))))
+}
+
+// A parcel that starts with the first person in a corridor, and is for the one `length` along.
+pub fn corridor_parcel(length: Size) -> Parcel {
+  description =
+    Description { role: "clerk", department: "Legal", floor: length + 1, clue: :club("chess") }
+  Parcel(Deal { chain: List.filled_by(length + 1, id => id), description }, 0)
 }

@@ -1,0 +1,86 @@
+// A parcel on its way. Its deal is private to this module, which keeps the recipient and the
+// shortest chain secret until the parcel is delivered.
+import server/store
+import ./deal { Deal }
+import ./description { Description }
+import ./firm { Firm, PersonId }
+import ./game { Round }
+import ./traffic { Hold, Traffic }
+
+pub data Stop { person: PersonId, arrived: Round, hold: Hold }
+
+// The first round in which the parcel may leave this stop.
+pub fn Stop.ready_round(self) -> Int { @arrived + @hold + 1 }
+
+pub type Parcel {
+  deal: Deal,
+  pub readonly route: List<Stop>,       // everyone who has held it, from first to last
+  pub readonly next: PersonId? = none,  // whom its player has addressed it to
+} where route.size >= 1
+
+pub Parcel is store.Row
+pub Parcel is Equal
+
+// However busy its first holder is, they don't sit on it, so that rivals start alike.
+pub fn Parcel.new(deal: Deal, round: Round) -> Parcel {
+  claim result.deal == deal and result.next is none
+  claim result.route == [Stop { person: deal.chain[0], arrived: round, hold: 0 }]
+
+  Parcel { deal, route: [Stop { person: deal.chain[0], arrived: round, hold: 0 }] }
+}
+
+pub fn Parcel.stop(self) -> Stop { @route[@route.size - 1] }
+pub fn Parcel.holder(self) -> PersonId { @stop().person }
+pub fn Parcel.handoffs(self) -> Int { @route.size - 1 }
+pub fn Parcel.is_delivered(self) -> Bool { @holder() == @deal.recipient() }
+pub fn Parcel.description(self) -> Description { @deal.description }
+pub fn Parcel.shortest_length(self) -> Int { @deal.chain.size - 1 }
+
+pub fn Parcel.revealed_chain(self) -> List<PersonId>? {
+  claim result == if @route.last()?.person == @deal.chain.last() { some(@deal.chain) } else { none }
+
+  if @is_delivered() { @deal.chain } else { none }
+}
+
+pub type Refusal = already_delivered | not_acquainted
+
+// Chooses who gets the parcel next, in place of any earlier choice. With none, it stays put.
+pub fn Parcel.address(edit self, firm: Firm, to: PersonId?) {
+  require @holder() < firm.people.size
+
+  claim succeeds
+    == (not (old self).is_delivered()
+      and if to is some(id) { firm.knows((old self).holder(), id) } else { true })
+
+  claim @next == if succeeds { to } else { old @next }
+  claim @route == old @route and @deal == old @deal
+
+  if @is_delivered() { fail Refusal.already_delivered }
+  if to is some(id) and not firm.people[@holder()].knows.has(id) { fail Refusal.not_acquainted }
+  @next = to
+}
+
+// Hands the parcel on in this mail round, if it's addressed and its holder is ready. Returns
+// whether it moved.
+pub fn Parcel.carry(edit self, firm: Firm, traffic: Traffic, round: Round) -> Bool {
+  spec was = (old self).stop()
+  claim result == (old @next is not none and round > was.arrived + was.hold)
+  claim if result {
+    @route == old @route + [@stop()]
+      and old @next == some(@holder())
+      and @stop().arrived == round
+      and @stop().hold == traffic.hold(firm, @holder())
+      and @next is none
+  } else {
+    self == old self
+  }
+
+  claim @deal == old @deal
+
+  to = @next else return false
+  if round < @stop().ready_round() { return false }
+
+  @route.push(Stop { person: to, arrived: round, hold: traffic.hold(firm, to) })
+  @next = none
+  true
+}

@@ -1,0 +1,51 @@
+import ./sample { corridor, corridor_parcel }
+
+test "a parcel can only be addressed to someone whom its holder knows" {
+  var parcel = corridor_parcel(3)
+  parcel.address(corridor(5), 1)
+  expect parcel.address(corridor(5), each(0, 2, 3, 99)) fails :not_acquainted
+  expect parcel.next == 1
+}
+
+test "a parcel stays put unless it's addressed" {
+  var parcel = corridor_parcel(3)
+  expect not parcel.carry(corridor(5), Traffic {}, 1)
+
+  parcel.address(corridor(5), 1)
+  parcel.address(corridor(5), none)
+  expect not parcel.carry(corridor(5), Traffic {}, 2)
+  expect parcel.holder() == 0
+}
+
+test "a parcel makes one handoff in a round" {
+  var parcel = corridor_parcel(3)
+  parcel.address(corridor(5), 1)
+  expect parcel.carry(corridor(5), Traffic {}, 1)
+
+  parcel.address(corridor(5), 2)
+  expect not parcel.carry(corridor(5), Traffic {}, 1)
+  expect parcel.carry(corridor(5), Traffic {}, 2)
+}
+
+test "a busy holder sits on a parcel, unless they're its first" {
+  var firm = corridor(5), parcel = corridor_parcel(3)
+  for edit person in firm.people { person.busyness = 2 }
+  parcel.address(firm, 1)
+  expect parcel.carry(firm, Traffic {}, 1)
+
+  parcel.address(firm, 2)
+  expect not parcel.carry(firm, Traffic {}, 2) and not parcel.carry(firm, Traffic {}, 3)
+  expect parcel.carry(firm, Traffic {}, 4)
+}
+
+test "delivery reveals the chain, and ends the journey" {
+  var parcel = corridor_parcel(3)
+  for round, to in [1, 0, 1, 2, 3] {
+    expect parcel.revealed_chain() is none
+    parcel.address(corridor(5), to)
+    expect parcel.carry(corridor(5), Traffic {}, round + 1)
+  }
+
+  expect parcel.revealed_chain() == some([0, 1, 2, 3]) and parcel.handoffs() == 5
+  expect parcel.address(corridor(5), 4) fails :already_delivered
+}
