@@ -2,8 +2,9 @@
 // to steer by:
 // - Teammates all know each other, and everyone knows whoever has the next desk.
 // - People who share any two of a floor, a club and a former employer know each other.
-// - A team's lead knows their department's other leads on the floor, and one on the next floor up
-//   and down. A club's secretary knows a dozen of its members. Both are slow to pass things on.
+// - So do people who have the same role in the same department on one floor.
+// - A team's lead knows a lead of their department on the floors above and below, and a club's
+//   secretary knows a dozen of its members. Both are slow to pass things on.
 import random { Rng }
 import ./firm { Busyness, Firm, Person, PersonId }
 import ./words
@@ -29,6 +30,7 @@ pub fn invent_firm(edit rng: Rng) -> Firm {
   for team in occupants.chunks(team_size) { introduce_all(edit people, team) }
   introduce_neighbors(edit people, edit rng, occupants)
   introduce_leads(edit people, occupants)
+  introduce_by(edit people, person => "{person.floor}/{person.department}/{person.role}")
   introduce_by(edit people, person => "{person.floor}/{person.club}")
   introduce_by(edit people, person => "{person.floor}/{person.former_employer}")
   introduce_by(edit people, person => "{person.club}/{person.former_employer}")
@@ -109,10 +111,6 @@ fn introduce_neighbors(edit people: List<Person>, edit rng: Rng, occupants: [Per
 }
 
 fn introduce_leads(edit people: List<Person>, occupants: [PersonId]) {
-  for wing in occupants.chunks(wing_size) {
-    introduce_all(edit people, List.filled_by(teams_per_wing, team => wing[team * team_size]))
-  }
-
   for seat in 0..headcount - floor_size by team_size {
     (lead, upstairs) = (occupants[seat], occupants[seat + floor_size])
     if people[lead].department == people[upstairs].department {
