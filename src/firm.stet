@@ -19,7 +19,9 @@ pub data Person {
 }
 
 pub data Firm { people: List<Person> }
-  where every person in people { every other in person.knows { other < people.size } }
+  where every person in people {
+    every other in person.knows { other < people.size }
+  }
 
 pub spec fn Firm.knows(self, a: Int, b: Int) -> Bool {
   0 <= a < @people.size and any other in @people[a].knows { other == b }

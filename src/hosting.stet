@@ -1,8 +1,10 @@
 // The routes by which the mailroom hosts games.
 import json { Json }
+import random
 import server/http { Created, Reply, Request, Response, Staff }
 import server/verbs { Verbs }
 import ./game { Game, Name, ParcelCount, RoundCount, RoundSeconds }
+import ./invention { invent_firm }
 import ./state { database }
 
 pub fn add_routes(edit router: http.Router<Text>) { router.write("POST /games", open_game) }
@@ -39,10 +41,17 @@ data NewGame is Json {
 }
 
 fn open_game(caller: Staff<Text>, request: Request, new: NewGame) -> Response {
+  seed = Random.bytes(8).load_le64(0)
+  firm = request.compute(() => {
+    var rng = random.new(seed)
+    Frozen.of(invent_firm(edit rng))
+  })
+
   database.write(request, caller, (state, tx) => {
     id = tx.new_id()
     game = Game(new.name, new.parcels, new.rounds, new.round_seconds, tx.now)
     state.games.insert(id, game)
+    state.firms.insert(id, firm)
     Created(view_game(id, game)).respond()
   })
 }

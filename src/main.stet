@@ -8,14 +8,21 @@ import server/auth
 import server/config
 import server/http
 import server/members
+import server/private_rows
 import server/saved_state
+import ./access
 import ./accounts
 import ./hosting
+import ./playing
 import ./state { database, mailroom_role }
+
+// A stored parcel can only be read for its own player.
+claim never uses private_rows.read_as except [access.viewer_for, access.writer_for]
 
 fn add_routes(edit router: http.Router<Text>) {
   accounts.add_routes(edit router)
   hosting.add_routes(edit router)
+  playing.add_routes(edit router)
   router.health("/healthz", () => true)
 }
 

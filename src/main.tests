@@ -1,7 +1,7 @@
 // These tests run the real server on a simulated network, disk and clock.
 import server/access_test { Customer }
 import server/request_search
-import server/scenarios { TestClient, anonymous, as_user, day, wait }
+import server/scenarios { TestClient, anonymous, as_user, becomes_true, day, stored_rows, wait }
 
 fn with_server(scene: fn()) {
   settings = ["MAILROOM_NAME=mailroom", "MAILROOM_PASSWORD=mailroom password"]
@@ -54,6 +54,45 @@ test "a game's settings have to be in range" with scenarios {
   })
 }
 
+test "each player is dealt parcels with the same shortest chains, once" with scenarios {
+  with_server(() => {
+    game = open_game(log_in("mailroom"))
+    for player in [sign_up("ann"), sign_up("bo")] {
+      expect player.get("{game}/parcels").status() == 404
+      dealt = player.post("{game}/players", "")
+      expect dealt.status() == 201 and dealt.int_at("parcels.size") == 3
+      for at, length in [3, 4, 5] {
+        expect dealt.int_at("parcels.{at}.shortest_handoffs") == length
+        expect dealt.int_at("parcels.{at}.acquaintances.size") >= 4
+      }
+
+      expect player.post("{game}/players", "").text_at("error") == "already_joined"
+      expect player.get("{game}/parcels").body == dealt.body
+      expect player.post("/games/none/players", "").status() == 404
+    }
+  })
+}
+
+test "logging out ends a player's access to their parcels" with scenarios {
+  with_server(() => {
+    (game, ann) = (open_game(log_in("mailroom")), sign_up("ann"))
+    _ = ann.post("{game}/players", "")
+    _ = ann.post("/logout", "")
+    expect ann.get("{game}/parcels").status() == 401
+    expect log_in("ann").get("{game}/parcels").status() == 200
+  })
+}
+
+test "a deleted account's parcels go with it" with scenarios {
+  with_server(() => {
+    (game, ann, bo) = (open_game(log_in("mailroom")), sign_up("ann"), sign_up("bo"))
+    for player in [ann, bo] { _ = player.post("{game}/players", "") }
+    expect ann.delete("/me").status() == 204
+    expect becomes_true(1m, () => stored_rows("parcels").size == 3)
+    expect stored_rows("players").size == 1 and bo.get("{game}/parcels").status() == 200
+  })
+}
+
 test "an old session needs the password to delete the account" with scenarios {
   with_server(() => {
     ann = sign_up("ann")
@@ -66,13 +105,16 @@ test "an old session needs the password to delete the account" with scenarios {
 // The next two tests find each route by themselves.
 fn set_up_player(name: Str) -> Customer {
   (player, mailroom) = (sign_up(name), log_in("mailroom"))
-  _ = open_game(mailroom)
+  game = open_game(mailroom)
+  _ = player.post("{game}/players", "")
   Customer { people: [player], staff: [mailroom], staff_only: ["POST /games"] }
 }
 
 test "each route keeps players apart" with scenarios {
   set_time_limit(5m)
-  access_test.run(with_server, set_up_player)
+
+  // Anyone may join any game.
+  access_test.run(with_server, set_up_player, [:shared_input("/games/*", "game_id")])
 }
 
 test "no sequence of requests breaks a rule" (seed: request_search.Seed) with scenarios {

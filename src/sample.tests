@@ -38,7 +38,12 @@ pub fn corridor(size: Size) -> Firm {
 
 // A parcel that starts with the first person in a corridor, and is for the one `length` along.
 pub fn corridor_parcel(length: Size) -> Parcel {
-  description =
-    Description { role: "clerk", department: "Legal", floor: length + 1, clue: :club("chess") }
+  description = Description {
+    role: "clerk",
+    department: "Legal",
+    floor: length + 1,
+    clue: :club("chess"),
+  }
+
   Parcel(Deal { chain: List.filled_by(length + 1, id => id), description }, 0)
 }

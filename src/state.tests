@@ -32,3 +32,17 @@ test "there are at most 100 games" {
   expect broken_rule(before, "mailroom", state => add_game(edit state, "h"))
     == "There are too many games."
 }
+
+fn add_player(edit state: State, member: Str) {
+  state.players.insert(("g", member), Player { name: member })
+}
+
+test "a game has at most 500 players" {
+  var before = State {}
+  add_game(edit before, "g")
+  for i in 0..499 { add_player(edit before, "{i}") }
+  expect broken_rule(before, "ann", state => add_player(edit state, "ann")) is none
+
+  add_player(edit before, "ann")
+  expect broken_rule(before, "bo", state => add_player(edit state, "bo")) == "This game is full."
+}

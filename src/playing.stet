@@ -1,0 +1,55 @@
+// The routes by which players join a game and guide their parcels.
+import error
+import json { Json }
+import random
+import server/http { Created, Reply, Request, Response, SignedIn }
+import server/private_rows { Private }
+import server/verbs { Verbs }
+import ./access { Viewer }
+import ./deal { deal_hand }
+import ./parcel { Parcel }
+import ./state { database, Player, State }
+import ./traffic { Traffic }
+import ./views { ParcelView, view_parcel }
+
+pub fn add_routes(edit router: http.Router<Text>) {
+  router.write("POST /games/:game_id/players", join)
+  router.read("GET /games/:game_id/parcels", list_parcels)
+}
+
+data Hand is Json { round: Int, parcels: List<ParcelView> }
+
+fn view_hand(state: State, viewer: Viewer, game_id: Str) -> Hand {
+  game = error.found(state.games.get(game_id))
+  (firm, traffic) = (state.firm(game_id), Traffic {})
+  var parcels = List<ParcelView>()
+  for at, parcel in access.parcels(state, viewer, game_id) {
+    parcels.push(view_parcel(firm, traffic, at + 1, parcel))
+  }
+
+  Hand { round: game.round, parcels }
+}
+
+fn join(caller: SignedIn<Text>, request: Request, game_id: Str) -> Response {
+  database.write(request, caller, (state, tx) => {
+    game = error.found(state.games.get(game_id))
+    if state.players.has((game_id, tx.user_id)) {
+      fail error.conflict("you've already joined this game", code: "already_joined")
+    }
+
+    member = error.found(tx.members.get(tx.user_id))
+    state.players.insert((game_id, tx.user_id), Player { name: member.name })
+
+    var rng = random.new(Random.bytes(8).load_le64(0))
+    for at, deal in deal_hand(state.firm(game_id), edit rng, game.chain_lengths) {
+      parcel = Private(tx.user_id, Parcel(deal, game.round))
+      state.parcels.insert((game_id, tx.user_id, at + 1), parcel)
+    }
+
+    Created(view_hand(state, access.writer_for(tx), game_id)).respond()
+  })
+}
+
+fn list_parcels(caller: SignedIn<Text>, request: Request, game_id: Str) -> Hand {
+  database.read(request, state => view_hand(state, access.viewer_for(caller), game_id))
+}
