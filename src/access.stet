@@ -31,6 +31,10 @@ pub fn parcels(state: State, viewer: Viewer, game_id: Str) -> List<Parcel> {
   rows.map(stored => open(viewer, stored))
 }
 
+pub fn parcel(state: State, viewer: Viewer, game_id: Str, number: Int) -> Parcel {
+  open(viewer, error.found(state.parcels.get((game_id, viewer.reader.owner, number))))
+}
+
 fn open(viewer: Viewer, stored: Private<Parcel>) -> Parcel {
   stored.read(viewer.reader) else panic("a parcel is stored under its owner")
 }

@@ -39,3 +39,22 @@ pub fn Game.new(
 }
 
 pub fn Game.is_over(self) -> Bool { @round == @last_round }
+
+// Entry closes halfway, so that nobody is dealt parcels with no time to deliver them.
+pub fn Game.takes_players(self) -> Bool { @round <= @last_round / 2 }
+
+// Moves on by one round, and sets the time of the next. That's the first time on the game's
+// timetable that leaves players at least half of the usual time to choose. So rounds that were
+// missed while the server was down are put off, and not made all at once.
+pub fn Game.count_round(edit self, now: Moment) {
+  require not @is_over()
+
+  claim @round == old @round + 1
+
+  @round += 1
+  length = Duration.from_seconds(@round_seconds)
+  shortfall = now + length / 2 - @next_round_at
+  if shortfall > 0s {
+    @next_round_at += length * shortfall.micros().ceil_div(length.micros())
+  }
+}

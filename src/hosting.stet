@@ -1,13 +1,19 @@
 // The routes by which the mailroom hosts games.
+import error
 import json { Json }
 import random
 import server/http { Created, Reply, Request, Response, Staff }
 import server/verbs { Verbs }
 import ./game { Game, Name, ParcelCount, RoundCount, RoundSeconds }
 import ./invention { invent_firm }
+import ./rounds { make_round }
 import ./state { database }
+import ./traffic { Traffic }
 
-pub fn add_routes(edit router: http.Router<Text>) { router.write("POST /games", open_game) }
+pub fn add_routes(edit router: http.Router<Text>) {
+  router.write("POST /games", open_game)
+  router.write("POST /games/:game_id/rounds", call_round)
+}
 
 data GameView {
   id: Text,
@@ -52,6 +58,23 @@ fn open_game(caller: Staff<Text>, request: Request, new: NewGame) -> Response {
     game = Game(new.name, new.parcels, new.rounds, new.round_seconds, tx.now)
     state.games.insert(id, game)
     state.firms.insert(id, firm)
+    state.traffic.insert(id, Traffic {})
     Created(view_game(id, game)).respond()
+  })
+}
+
+// The round's number is sent so that two clerks, or a clerk and the timetable, can't both make it.
+data NewRound is Json { round: Int }
+
+fn call_round(caller: Staff<Text>, request: Request, game_id: Str, new: NewRound) -> Response {
+  database.write(request, caller, (state, tx) => {
+    game = error.found(state.games.get(game_id))
+    if game.is_over() { fail error.conflict("this game is over", code: "game_over") }
+    if new.round != game.round + 1 {
+      fail error.conflict("the next round is {game.round + 1}", code: "wrong_round")
+    }
+
+    make_round(edit state, game_id, tx.now)
+    Created(view_game(game_id, error.found(state.games.get(game_id)))).respond()
   })
 }

@@ -14,10 +14,15 @@ import ./access
 import ./accounts
 import ./hosting
 import ./playing
+import ./rounds
 import ./state { database, mailroom_role }
 
-// A stored parcel can only be read for its own player.
-claim never uses private_rows.read_as except [access.viewer_for, access.writer_for]
+// A stored parcel can only be read for its own player, or by a mail round, which returns nothing.
+claim never uses private_rows.read_as except [
+  access.viewer_for,
+  access.writer_for,
+  rounds.make_round,
+]
 
 fn add_routes(edit router: http.Router<Text>) {
   accounts.add_routes(edit router)

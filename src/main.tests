@@ -1,7 +1,10 @@
 // These tests run the real server on a simulated network, disk and clock.
+import json
 import server/access_test { Customer }
 import server/request_search
-import server/scenarios { TestClient, anonymous, as_user, becomes_true, day, stored_rows, wait }
+import server/scenarios {
+  Reply, TestClient, anonymous, as_user, becomes_true, day, stored_rows, wait,
+}
 
 fn with_server(scene: fn()) {
   settings = ["MAILROOM_NAME=mailroom", "MAILROOM_PASSWORD=mailroom password"]
@@ -21,6 +24,32 @@ fn log_in(name: Str) -> TestClient {
 fn open_game(mailroom: TestClient) -> Text {
   opened = mailroom.post("/games", `{"name":"Spring post","rounds":20,"round_seconds":3600}`)
   "/games/{opened.text_at("id")}"
+}
+
+fn join(game: Str, name: Str) -> TestClient {
+  player = sign_up(name)
+  expect player.post("{game}/players", "").status() == 201
+  player
+}
+
+fn call_round(mailroom: TestClient, game: Str, round: Int) -> Reply {
+  mailroom.post("{game}/rounds", json.object().put("round", round).finish())
+}
+
+fn address(player: TestClient, game: Str, number: Int, to: Int) -> Reply {
+  player.put("{game}/parcels/{number}/address", json.object().put("to", to).finish())
+}
+
+// Addresses a parcel to its holder's first acquaintance, and returns their id.
+fn address_to_first(player: TestClient, game: Str, number: Int) -> Int {
+  to = player.get("{game}/parcels").int_at("parcels.{number - 1}.acquaintances.0.person.id")
+  expect address(player, game, number, to).int_at("addressed_to") == to
+  to
+}
+
+fn holders(player: TestClient, game: Str) -> List<Int> {
+  hand = player.get("{game}/parcels")
+  List.filled_by(hand.int_at("parcels.size"), at => hand.int_at("parcels.{at}.holder.id"))
 }
 
 test "only the mailroom opens a game" with scenarios {
@@ -73,6 +102,91 @@ test "each player is dealt parcels with the same shortest chains, once" with sce
   })
 }
 
+test "a round moves each addressed parcel once, and no others" with scenarios {
+  with_server(() => {
+    mailroom = log_in("mailroom")
+    game = open_game(mailroom)
+    ann = join(game, "ann")
+    before = holders(ann, game)
+    chosen = List.filled_by(3, at => address_to_first(ann, game, at + 1))
+    expect ann.delete("{game}/parcels/3/address").json_at("addressed_to") == "null"
+    expect holders(ann, game) == before
+
+    for round in 1..=8 {
+      expect call_round(mailroom, game, round).int_at("round") == round
+      expect holders(ann, game) == [chosen[0], chosen[1], before[2]]
+    }
+  })
+}
+
+test "a stranger is refused in the same words as someone who doesn't exist" with scenarios {
+  with_server(() => {
+    game = open_game(log_in("mailroom"))
+    ann = join(game, "ann")
+    hand = ann.get("{game}/parcels")
+    known = List.filled_by(
+      hand.int_at("parcels.0.acquaintances.size"),
+      at => hand.int_at("parcels.0.acquaintances.{at}.person.id"),
+    )
+
+    stranger = List.filled_by(100, id => id).first_where(id => not known.has(id)) else panic("none")
+    refusal = address(ann, game, 1, stranger)
+    expect refusal.status() == 409 and refusal.text_at("error") == "not_acquainted"
+    expect address(ann, game, 1, 3000).body == refusal.body
+    expect address(ann, game, 1, -1).status() == 400
+    expect address(ann, game, 4, known[0]).status() == 404
+    expect address(sign_up("bo"), game, 1, known[0]).status() == 404
+    expect ann.get("{game}/parcels").body == hand.body
+  })
+}
+
+test "a holder sits on a parcel for as long as was shown, and longer next time" with scenarios {
+  with_server(() => {
+    mailroom = log_in("mailroom")
+    game = open_game(mailroom)
+    ann = join(game, "ann")
+    hand = ann.get("{game}/parcels")
+    sender = hand.int_at("parcels.0.holder.id")
+    holds = List.filled_by(
+      hand.int_at("parcels.0.acquaintances.size"),
+      at => hand.int_at("parcels.0.acquaintances.{at}.hold"),
+    )
+
+    at = holds.find_where(hold => hold > 0) else panic("this holder should know someone busy")
+    busy = hand.int_at("parcels.0.acquaintances.{at}.person.id")
+    _ = address(ann, game, 1, busy)
+    _ = call_round(mailroom, game, 1)
+    expect address(ann, game, 1, sender).int_at("ready_in_round") == 2 + holds[at]
+    for round in 2..=2 + holds[at] {
+      expect holders(ann, game)[0] == busy
+      _ = call_round(mailroom, game, round)
+    }
+
+    back = ann.get("{game}/parcels")
+    expect back.int_at("parcels.0.holder.id") == sender
+    expect back.int_at("parcels.0.acquaintances.{at}.hold") == holds[at] + 1
+  })
+}
+
+test "entry closes halfway, and play stops after the last round" with scenarios {
+  with_server(() => {
+    mailroom = log_in("mailroom")
+    game = open_game(mailroom)
+    expect call_round(sign_up("cy"), game, 1).status() == 403
+    expect call_round(mailroom, game, 2).text_at("error") == "wrong_round"
+    for round in 1..=10 { _ = call_round(mailroom, game, round) }
+    ann = join(game, "ann")
+
+    _ = call_round(mailroom, game, 11)
+    expect sign_up("bo").post("{game}/players", "").text_at("error") == "entry_closed"
+
+    for round in 12..20 { _ = call_round(mailroom, game, round) }
+    expect call_round(mailroom, game, 20).json_at("next_round_at") == "null"
+    expect call_round(mailroom, game, 21).text_at("error") == "game_over"
+    expect ann.delete("{game}/parcels/1/address").text_at("error") == "game_over"
+  })
+}
+
 test "logging out ends a player's access to their parcels" with scenarios {
   with_server(() => {
     (game, ann) = (open_game(log_in("mailroom")), sign_up("ann"))
@@ -107,7 +221,14 @@ fn set_up_player(name: Str) -> Customer {
   (player, mailroom) = (sign_up(name), log_in("mailroom"))
   game = open_game(mailroom)
   _ = player.post("{game}/players", "")
-  Customer { people: [player], staff: [mailroom], staff_only: ["POST /games"] }
+  _ = address_to_first(player, game, 1)
+  _ = call_round(mailroom, game, 1)
+  _ = address_to_first(player, game, 1)
+  Customer {
+    people: [player],
+    staff: [mailroom],
+    staff_only: ["POST /games", "POST /games/:game_id/rounds"],
+  }
 }
 
 test "each route keeps players apart" with scenarios {

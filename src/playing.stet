@@ -7,21 +7,23 @@ import server/private_rows { Private }
 import server/verbs { Verbs }
 import ./access { Viewer }
 import ./deal { deal_hand }
-import ./parcel { Parcel }
+import ./firm { PersonId }
+import ./parcel { Parcel, Refusal }
 import ./state { database, Player, State }
-import ./traffic { Traffic }
 import ./views { ParcelView, view_parcel }
 
 pub fn add_routes(edit router: http.Router<Text>) {
   router.write("POST /games/:game_id/players", join)
   router.read("GET /games/:game_id/parcels", list_parcels)
+  router.write("PUT /games/:game_id/parcels/:number/address", set_address)
+  router.write("DELETE /games/:game_id/parcels/:number/address", clear_address)
 }
 
 data Hand is Json { round: Int, parcels: List<ParcelView> }
 
 fn view_hand(state: State, viewer: Viewer, game_id: Str) -> Hand {
   game = error.found(state.games.get(game_id))
-  (firm, traffic) = (state.firm(game_id), Traffic {})
+  (firm, traffic) = (state.firm(game_id), state.traffic_in(game_id))
   var parcels = List<ParcelView>()
   for at, parcel in access.parcels(state, viewer, game_id) {
     parcels.push(view_parcel(firm, traffic, at + 1, parcel))
@@ -35,6 +37,10 @@ fn join(caller: SignedIn<Text>, request: Request, game_id: Str) -> Response {
     game = error.found(state.games.get(game_id))
     if state.players.has((game_id, tx.user_id)) {
       fail error.conflict("you've already joined this game", code: "already_joined")
+    }
+
+    if not game.takes_players() {
+      fail error.conflict("it's too late to join this game", code: "entry_closed")
     }
 
     member = error.found(tx.members.get(tx.user_id))
@@ -52,4 +58,46 @@ fn join(caller: SignedIn<Text>, request: Request, game_id: Str) -> Response {
 
 fn list_parcels(caller: SignedIn<Text>, request: Request, game_id: Str) -> Hand {
   database.read(request, state => view_hand(state, access.viewer_for(caller), game_id))
+}
+
+data Address is Json { to: PersonId }
+
+fn set_address(
+  caller: SignedIn<Text>,
+  request: Request,
+  game_id: Str,
+  number: Int,
+  address: Address,
+) -> Response {
+  readdress(caller, request, game_id, number, address.to)
+}
+
+fn clear_address(caller: SignedIn<Text>, request: Request, game_id: Str, number: Int) -> Response {
+  readdress(caller, request, game_id, number, none)
+}
+
+fn readdress(
+  caller: SignedIn<Text>,
+  request: Request,
+  game_id: Str,
+  number: Int,
+  to: PersonId?,
+) -> Response {
+  database.write(request, caller, (state, tx) => {
+    game = error.found(state.games.get(game_id))
+    var parcel = access.parcel(state, access.writer_for(tx), game_id, number)
+    if game.is_over() { fail error.conflict("this game is over", code: "game_over") }
+
+    firm = state.firm(game_id)
+    parcel.address(firm, to) catch refusal { fail explain(refusal) }
+    state.parcels.put((game_id, tx.user_id, number), Private(tx.user_id, parcel))
+    http.json_of(200, view_parcel(firm, state.traffic_in(game_id), number, parcel))
+  })
+}
+
+fn explain(refusal: Refusal) -> error.Error {
+  match refusal {
+    :already_delivered => error.conflict("this parcel has arrived", code: "already_delivered")
+    :not_acquainted => error.conflict("the holder doesn't know them", code: "not_acquainted")
+  }
 }

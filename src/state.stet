@@ -5,6 +5,7 @@ import server/store
 import ./firm { Firm }
 import ./game { Game }
 import ./parcel { Parcel }
+import ./traffic { Traffic }
 
 // The role of those who host the games.
 pub const mailroom_role = 1
@@ -16,6 +17,9 @@ pub type State {
 
   // By game. A firm is saved whole, and not as a seed, so that a later release can't change it.
   pub firms: store.Table<Text, Frozen<Firm>> = store.Table(),
+
+  // By game.
+  pub traffic: store.Table<Text, Traffic> = store.Table(),
 
   // By game and member.
   pub players: store.Table<(Text, Text), Player> = store.Table(),
@@ -32,10 +36,14 @@ pub fn State.firm(self, game_id: Str) -> Frozen<Firm> {
   @firms.get(game_id) else panic("every game has a firm")
 }
 
+pub fn State.traffic_in(self, game_id: Str) -> Traffic {
+  @traffic.get(game_id) else panic("every game has its traffic")
+}
+
 // Deletes a removed member's rows. The library calls it as that member.
 pub fn State.remove_member(edit self, edit tx: Tx, _member_id: Str) {
   // A new table won't compile until it's listed here.
-  State { games: _, firms: _, players: _, parcels: _ } = self
+  State { games: _, firms: _, traffic: _, players: _, parcels: _ } = self
   for game_id in @games.all().keys() {
     @players.remove((game_id, tx.user_id))
     _ = @parcels.remove_range(:under((game_id, tx.user_id)))
@@ -47,7 +55,7 @@ pub State is saved_state.Stored {
 
   fn rules(before: State, after: State, edit tx: Tx) {
     // A new table won't compile until it's listed here.
-    State { games, firms: _, players, parcels: _ } = after
+    State { games, firms: _, traffic: _, players, parcels: _ } = after
 
     is_hosted = games.all_changes(before.games, (id, _, _) => {
       before.games.has(id) == games.has(id) or tx.role >= mailroom_role

@@ -43,6 +43,8 @@ pub data ParcelView {
   hints: Description,
   shortest_handoffs: Int,
   holder: Card,
+  ready_in_round: Int,
+  addressed_to: PersonId?,
   acquaintances: List<Acquaintance>,
 }
 
@@ -55,6 +57,8 @@ pub fn view_parcel(firm: Firm, traffic: Traffic, number: Int, parcel: Parcel) ->
     hints: parcel.description(),
     shortest_handoffs: parcel.shortest_length(),
     holder: card(firm, parcel.holder()),
+    ready_in_round: parcel.stop().ready_round(),
+    addressed_to: parcel.next,
     acquaintances: acquaintances(firm, traffic, parcel.holder()),
   }
 }
