@@ -1,8 +1,8 @@
-// The routes by which the mailroom hosts games.
+// The routes by which the mailroom hosts games, and players find them.
 import error
 import json { Json }
 import random
-import server/http { Created, Reply, Request, Response, Staff }
+import server/http { Created, Reply, Request, Response, SignedIn, Staff }
 import server/verbs { Verbs }
 import ./game { Game, Name, ParcelCount, RoundCount, RoundSeconds }
 import ./invention { invent_firm }
@@ -11,6 +11,7 @@ import ./state { database }
 import ./traffic { Traffic }
 
 pub fn add_routes(edit router: http.Router<Text>) {
+  router.read("GET /games", list_games)
   router.write("POST /games", open_game)
   router.write("POST /games/:game_id/rounds", call_round)
 }
@@ -19,6 +20,7 @@ data GameView {
   id: Text,
   name: Text,
   chain_lengths: List<Int>,
+  takes_players: Bool,
   round: Int,
   rounds: Int,
   round_seconds: Int,
@@ -32,11 +34,21 @@ fn view_game(id: Str, game: Game) -> GameView {
     id,
     name: game.name,
     chain_lengths: game.chain_lengths.map(length => Int(length)),
+    takes_players: game.takes_players(),
     round: game.round,
     rounds: game.last_round,
     round_seconds: game.round_seconds,
     next_round_at: if game.is_over() { none } else { game.next_round_at },
   }
+}
+
+data Games is Json { games: List<GameView> }
+
+// The newest comes first.
+fn list_games(_: SignedIn<Text>, request: Request) -> Games {
+  database.read(request, state => Games {
+    games: state.games.all().reversed().to_list().map(((id, game)) => view_game(id, game)),
+  })
 }
 
 data NewGame is Json {
@@ -74,7 +86,7 @@ fn call_round(caller: Staff<Text>, request: Request, game_id: Str, new: NewRound
       fail error.conflict("the next round is {game.round + 1}", code: "wrong_round")
     }
 
-    make_round(edit state, game_id, tx.now)
+    make_round(edit state, edit tx, game_id)
     Created(view_game(game_id, error.found(state.games.get(game_id)))).respond()
   })
 }

@@ -28,6 +28,7 @@ fn add_routes(edit router: http.Router<Text>) {
   accounts.add_routes(edit router)
   hosting.add_routes(edit router)
   playing.add_routes(edit router)
+  rounds.keep_timetables(edit router)
   router.health("/healthz", () => true)
 }
 

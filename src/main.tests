@@ -1,9 +1,11 @@
 // These tests run the real server on a simulated network, disk and clock.
 import json
+import tasks
 import server/access_test { Customer }
 import server/request_search
 import server/scenarios {
-  Reply, TestClient, anonymous, as_user, becomes_true, day, stored_rows, wait,
+  Reply, TestClient, anonymous, as_user, becomes_true, day, move_clock, power_loss, start,
+  stored_rows, wait,
 }
 
 fn with_server(scene: fn()) {
@@ -187,6 +189,88 @@ test "entry closes halfway, and play stops after the last round" with scenarios 
   })
 }
 
+fn newest_round(player: TestClient) -> Int { player.get("/games").int_at("games.0.round") }
+
+test "rounds come by the timetable until the game is over" with scenarios {
+  with_server(() => {
+    game = open_game(log_in("mailroom"))
+    ann = join(game, "ann")
+    to = address_to_first(ann, game, 1)
+    wait(59m)
+    expect newest_round(ann) == 0
+    wait(2m)
+    expect newest_round(ann) == 1 and holders(ann, game)[0] == to
+    wait(day)
+    expect newest_round(ann) == 20
+    expect ann.get("/games").json_at("games.0.takes_players") == "false"
+  })
+}
+
+test "an outage doesn't use up a game's rounds" with scenarios {
+  with_server(() => {
+    game = open_game(log_in("mailroom"))
+    ann = join(game, "ann")
+    to = address_to_first(ann, game, 1)
+    power_loss()
+    move_clock(day * 2)
+    start([])
+    wait(10m)
+    expect newest_round(ann) == 1 and holders(ann, game)[0] == to
+  })
+}
+
+test "when two clerks call a round as a player changes their mind, it's made once" with scenarios {
+  set_time_limit(120s)
+  with_server(() => {
+    mailroom = log_in("mailroom")
+    game = open_game(mailroom)
+    ann = join(game, "ann")
+    (sender, to) = (holders(ann, game)[0], address_to_first(ann, game, 1))
+    (first, second, cleared) = simulate(
+      only: [],
+      () => tasks.all(
+        () => call_round(mailroom, game, 1),
+        () => call_round(mailroom, game, 1),
+        () => ann.delete("{game}/parcels/1/address"),
+      ),
+    )
+
+    expect [first.status(), second.status()].sorted() == [201, 409]
+    expect newest_round(ann) == 1
+
+    // The reply says where the parcel was when it was stopped, and there it has stayed.
+    expect holders(ann, game)[0] == cleared.int_at("holder.id")
+    expect [sender, to].has(cleared.int_at("holder.id"))
+  })
+}
+
+test "a player who joins twice at once gets one hand" with scenarios {
+  set_time_limit(120s)
+  with_server(() => {
+    (game, ann) = (open_game(log_in("mailroom")), sign_up("ann"))
+    replies = simulate(only: [], () => tasks.map_index(2, _ => ann.post("{game}/players", "")))
+    expect replies.map(reply => reply.status()).sorted() == [201, 409]
+    expect replies.any(reply => reply.body == ann.get("{game}/parcels").body)
+  })
+}
+
+test "whatever fails, a round is made for everyone or for nobody" with scenarios {
+  set_time_limit(120s)
+  with_server(() => {
+    mailroom = log_in("mailroom")
+    game = open_game(mailroom)
+    players = [join(game, "ann"), join(game, "bo")]
+    senders = players.map(player => holders(player, game)[0])
+    chosen = players.map(player => address_to_first(player, game, 1))
+    reply = simulate(() => call_round(mailroom, game, 1))
+
+    round = newest_round(players[0])
+    if reply.end is :status(201) { expect round == 1 }
+    expect players.map(player => holders(player, game)[0])
+      == if round == 1 { chosen } else { senders }
+  })
+}
+
 test "logging out ends a player's access to their parcels" with scenarios {
   with_server(() => {
     (game, ann) = (open_game(log_in("mailroom")), sign_up("ann"))
@@ -234,8 +318,11 @@ fn set_up_player(name: Str) -> Customer {
 test "each route keeps players apart" with scenarios {
   set_time_limit(5m)
 
-  // Anyone may join any game.
-  access_test.run(with_server, set_up_player, [:shared_input("/games/*", "game_id")])
+  // Anyone may find and join any game.
+  access_test.run(with_server, set_up_player, [
+    :shared("/games"),
+    :shared_input("/games/*", "game_id"),
+  ])
 }
 
 test "no sequence of requests breaks a rule" (seed: request_search.Seed) with scenarios {

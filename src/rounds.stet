@@ -1,13 +1,22 @@
 // Mail rounds, at which parcels change hands.
+import server/http
+import server/jobs
 import server/private_rows { Private }
+import server/saved_state { Tx }
 import ./firm { PersonId }
 import ./parcel { Parcel }
-import ./state { State }
+import ./state { database, State }
+
+pub fn keep_timetables(edit router: http.Router<Text>) {
+  router.background(() => {
+    jobs.when_due(database, state => state.games.times(it => it.next_round), make_round)
+  })
+}
 
 // Makes a game's next round, for every player at once.
-pub fn make_round(edit state: State, game_id: Str, now: Moment) {
+pub fn make_round(edit state: State, edit tx: Tx, game_id: Str) {
   var game = state.games.get(game_id) else panic("a round is only made for a game that exists")
-  game.count_round(now)
+  game.count_round(tx.now)
 
   firm = state.firm(game_id)
   var traffic = state.traffic_in(game_id), receivers = List<PersonId>()

@@ -10,10 +10,18 @@ import ./traffic { Traffic }
 // The role of those who host the games.
 pub const mailroom_role = 1
 
+pub data GameIndexes { next_round: store.Due }
+
+pub GameIndexes is store.Indexes<Text, Game> {
+  fn add_keys(edit self, _id: Text, game: Game) {
+    if not game.is_over() { @next_round.add(game.next_round_at) }
+  }
+}
+
 pub data Player { name: Text }
 
 pub type State {
-  pub games: store.Table<Text, Game> = store.Table(),
+  pub games: store.Table<Text, Game, store.InMemory, GameIndexes> = store.Table(),
 
   // By game. A firm is saved whole, and not as a seed, so that a later release can't change it.
   pub firms: store.Table<Text, Frozen<Firm>> = store.Table(),
