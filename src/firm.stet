@@ -27,6 +27,12 @@ pub spec fn Firm.knows(self, a: Int, b: Int) -> Bool {
   0 <= a < @people.size and any other in @people[a].knows { other == b }
 }
 
+pub fn Firm.are_acquainted(self, a: PersonId, b: PersonId) -> Bool {
+  claim result == @knows(a, b)
+
+  a < @people.size and @people[a].knows.has(b)
+}
+
 pub type Tie = team | department | floor | club | former_job
 
 // What two people have in common.

@@ -17,11 +17,13 @@ import ./playing
 import ./rounds
 import ./state { database, mailroom_role }
 
-// A stored parcel can only be read for its own player, or by a mail round, which returns nothing.
+// A stored parcel can only be read for its own player, or by a mail round or the store's rules,
+// which return nothing.
 claim never uses private_rows.read_as except [
   access.viewer_for,
   access.writer_for,
   rounds.make_round,
+  state.State.rules,
 ]
 
 fn add_routes(edit router: http.Router<Text>) {

@@ -46,8 +46,6 @@ pub type Refusal = already_delivered | not_acquainted
 
 // Chooses who gets the parcel next, in place of any earlier choice. With none, it stays put.
 pub fn Parcel.address(edit self, firm: Firm, to: PersonId?) {
-  require @holder() < firm.people.size
-
   claim succeeds
     == (not (old self).is_delivered()
       and if to is some(id) { firm.knows((old self).holder(), id) } else { true })
@@ -56,7 +54,7 @@ pub fn Parcel.address(edit self, firm: Firm, to: PersonId?) {
   claim @route == old @route and @deal == old @deal
 
   if @is_delivered() { fail Refusal.already_delivered }
-  if to is some(id) and not firm.people[@holder()].knows.has(id) { fail Refusal.not_acquainted }
+  if to is some(id) and not firm.are_acquainted(@holder(), id) { fail Refusal.not_acquainted }
   @next = to
 }
 
@@ -83,4 +81,33 @@ pub fn Parcel.carry(edit self, firm: Firm, traffic: Traffic, round: Round) -> Bo
   @route.push(Stop { person: to, arrived: round, hold: traffic.hold(firm, to) })
   @next = none
   true
+}
+
+// ## Checks for the store's rules
+
+pub fn Parcel.is_well_addressed(self, firm: Firm) -> Bool {
+  if @next is some(to) { firm.are_acquainted(@holder(), to) } else { true }
+}
+
+pub fn Parcel.starts_fairly(self, firm: Firm, length: Int) -> Bool {
+  chain = @deal.chain
+  chain.size == length + 1
+    and @route.size == 1
+    and @route[0].person == chain[0]
+    and (every i in 1..chain.size { firm.are_acquainted(chain[i - 1], chain[i]) })
+    and @deal.description.singles_out(firm, chain[length])
+}
+
+pub fn Parcel.has_stayed(self, before: Parcel) -> Bool {
+  @deal == before.deal and @route == before.route
+}
+
+// It made just one handoff, in this round, to the person chosen, and no sooner than allowed.
+pub fn Parcel.was_handed_on(self, before: Parcel, round: Int) -> Bool {
+  @deal == before.deal
+    and @route[..@route.size - 1] == before.route
+    and before.next == @holder()
+    and @next is none
+    and @stop().arrived == round
+    and round > before.stop().arrived + before.stop().hold
 }

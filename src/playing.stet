@@ -6,10 +6,11 @@ import server/http { Created, Reply, Request, Response, SignedIn }
 import server/private_rows { Private }
 import server/verbs { Verbs }
 import ./access { Viewer }
-import ./deal { deal_hand }
+import ./deal { Deal, deal_hand }
 import ./firm { PersonId }
+import ./game { Round }
 import ./parcel { Parcel, Refusal }
-import ./state { database, Player, State }
+import ./state { database, Parcels, Player, State }
 import ./views { ParcelView, view_parcel }
 
 pub fn add_routes(edit router: http.Router<Text>) {
@@ -47,13 +48,31 @@ fn join(caller: SignedIn<Text>, request: Request, game_id: Str) -> Response {
     state.players.insert((game_id, tx.user_id), Player { name: member.name })
 
     var rng = random.new(Random.bytes(8).load_le64(0))
-    for at, deal in deal_hand(state.firm(game_id), edit rng, game.chain_lengths) {
-      parcel = Private(tx.user_id, Parcel(deal, game.round))
-      state.parcels.insert((game_id, tx.user_id, at + 1), parcel)
-    }
-
+    hand = deal_hand(state.firm(game_id), edit rng, game.chain_lengths)
+    add_parcels(edit state.parcels, game_id, tx.user_id, hand, game.round)
     Created(view_hand(state, access.writer_for(tx), game_id)).respond()
   })
+}
+
+fn add_parcels(edit parcels: Parcels, game_id: Str, player: Str, hand: [Deal], round: Round) {
+  claim only_adds_unaddressed(old parcels, parcels)
+
+  for at, deal in hand {
+    invariant only_adds_unaddressed(old parcels, parcels)
+
+    parcels.insert((game_id, player, at + 1), Private(player, Parcel(deal, round)))
+  }
+}
+
+// This is what the proofs of the store's rules need to know about joining.
+spec fn only_adds_unaddressed(before: Parcels, after: Parcels) -> Bool {
+  every key: (Text, Text, Int) {
+    identical(after.row(key), before.row(key))
+      or (before.row(key) is none
+        and after.row(key) is some(stored)
+        and stored.read(private_rows.read_as(key.1)) is some(dealt)
+        and dealt.next is none)
+  }
 }
 
 fn list_parcels(caller: SignedIn<Text>, request: Request, game_id: Str) -> Hand {

@@ -20,6 +20,9 @@ pub GameIndexes is store.Indexes<Text, Game> {
 
 pub data Player { name: Text }
 
+// By game, member and the parcel's number, which starts at 1.
+pub type Parcels = store.Table<(Text, Text, Int), Private<Parcel>>
+
 pub type State {
   pub games: store.Table<Text, Game, store.InMemory, GameIndexes> = store.Table(),
 
@@ -32,8 +35,7 @@ pub type State {
   // By game and member.
   pub players: store.Table<(Text, Text), Player> = store.Table(),
 
-  // By game, member and the parcel's number, which starts at 1.
-  pub parcels: store.Table<(Text, Text, Int), Private<Parcel>> = store.Table(),
+  pub parcels: Parcels = store.Table(),
 }
 
 pub State is store.Tables
@@ -63,7 +65,7 @@ pub State is saved_state.Stored {
 
   fn rules(before: State, after: State, edit tx: Tx) {
     // A new table won't compile until it's listed here.
-    State { games, firms: _, traffic: _, players, parcels: _ } = after
+    State { games, firms, traffic: _, players, parcels } = after
 
     is_hosted = games.all_changes(before.games, (id, _, _) => {
       before.games.has(id) == games.has(id) or tx.role >= mailroom_role
@@ -78,5 +80,52 @@ pub State is saved_state.Stored {
     has_room =
       players.all_changes(before.players, ((id, _), _, _) => players.count_under(id) <= 500)
     tx.guard_rule("a game has at most 500 players", has_room, message: "This game is full.")
+
+    are_firms_fixed = firms.all_changes(before.firms, (id, _, _) => {
+      not (before.games.has(id) and games.has(id))
+    })
+
+    kept_firms_fixed = tx.keeps_rule("a game's firm never changes", are_firms_fixed)
+    proved require kept_firms_fixed
+
+    // The rest are about what's inside a parcel. A stored one is read as its owner.
+    are_owned = parcels.all_changes(before.parcels, ((_, player, _), _, stored) => {
+      stored is none or stored?.owner == player
+    })
+
+    kept_owned = tx.keeps_rule("a parcel belongs to the player it's stored under", are_owned)
+    proved require kept_owned
+
+    start_fairly = parcels.all_changes(before.parcels, ((id, player, number), was, stored) => {
+      if was is not none { return true }
+      parcel = stored?.read(private_rows.read_as(player)) else return false
+      length = games.get(id)?.chain_lengths.get(number - 1) else return false
+      player == tx.user_id and parcel.starts_fairly(after.firm(id), length)
+    })
+
+    tx.guard_rule("a parcel starts with a real chain, and one person who fits", start_fairly)
+
+    are_well_addressed = parcels.all_changes(before.parcels, ((id, player, _), _, stored) => {
+      parcel = stored?.read(private_rows.read_as(player)) else return true
+      parcel.next is none or (firms.get(id) is some(firm) and parcel.is_well_addressed(firm))
+    })
+
+    kept_well_addressed =
+      tx.keeps_rule("a parcel is only addressed to an acquaintance", are_well_addressed)
+    proved require kept_well_addressed
+
+    move_in_turn = parcels.all_changes(before.parcels, ((id, player, _), was, stored) => {
+      reader = private_rows.read_as(player)
+      earlier = was?.read(reader) else return true
+      parcel = stored?.read(reader) else return player == tx.user_id or not games.has(id)
+      if parcel.has_stayed(earlier) { return player == tx.user_id }
+
+      round = (before.games.get(id)?.round else return false) + 1
+      games.get(id)?.round == round and parcel.was_handed_on(earlier, round)
+    })
+
+    kept_in_turn =
+      tx.keeps_rule("only its player steers a parcel, and only a round moves it", move_in_turn)
+    proved require kept_in_turn
   }
 }

@@ -1,5 +1,7 @@
 // These tests break each rule in `State.rules` on purpose. The routes never do, so nothing else
 // would notice if a rule were weakened or removed.
+import ./deal { Deal }
+import ./sample { corridor, corridor_parcel, small_firm }
 
 // Returns the rule that this user would break by making this edit.
 fn broken_rule(before: State, user_id: Str, make_edit: fn(edit State)) -> Text? {
@@ -45,4 +47,88 @@ test "a game has at most 500 players" {
 
   add_player(edit before, "ann")
   expect broken_rule(before, "bo", state => add_player(edit state, "bo")) == "This game is full."
+}
+
+// A game in a corridor of six people, in which Ann's parcel is with person 0 and addressed to 1.
+fn game_under_way() -> State {
+  var state = State {}, parcel = corridor_parcel(3)
+  add_game(edit state, "g")
+  state.firms.insert("g", Frozen.of(corridor(6)))
+  parcel.address(corridor(6), 1)
+  put_parcel(edit state, "ann", parcel)
+  state
+}
+
+fn put_parcel(edit state: State, player: Str, parcel: Parcel) {
+  state.parcels.put(("g", player, 1), Private(player, parcel))
+}
+
+test "a game's firm never changes" {
+  expect broken_rule(
+    game_under_way(),
+    "mailroom",
+    state => state.firms.put("g", Frozen.of(corridor(7))),
+  ) == "a game's firm never changes"
+}
+
+test "a parcel belongs to the player it's stored under" {
+  stored = Private("bo", corridor_parcel(3))
+  expect broken_rule(game_under_way(), "ann", state => state.parcels.put(("g", "ann", 1), stored))
+    == "a parcel belongs to the player it's stored under"
+}
+
+fn rule_broken_by_dealing(parcel: Parcel) -> Text? {
+  broken_rule(game_under_way(), "bo", state => put_parcel(edit state, "bo", parcel))
+}
+
+test "a parcel starts with a real chain of the game's length, and one person who fits" {
+  rule = "a parcel starts with a real chain, and one person who fits"
+  description = corridor_parcel(3).description()
+  expect rule_broken_by_dealing(corridor_parcel(3)) is none
+  expect rule_broken_by_dealing(corridor_parcel(4)) == rule
+  expect rule_broken_by_dealing(Parcel(Deal { chain: [0, 1, 4, 3], description }, 0)) == rule
+  expect rule_broken_by_dealing(Parcel(Deal { chain: [1, 2, 3, 4], description }, 0)) == rule
+}
+
+test "a parcel is only addressed to an acquaintance" {
+  var parcel = corridor_parcel(3)
+  parcel.address(small_firm(6, [(0, 3)]), 3)
+  expect broken_rule(game_under_way(), "ann", state => put_parcel(edit state, "ann", parcel))
+    == "a parcel is only addressed to an acquaintance"
+}
+
+const steering_rule = "only its player steers a parcel, and only a round moves it"
+
+test "only its player readdresses or removes a parcel" {
+  before = game_under_way()
+  for (user, expected) in [
+    ("ann", none),
+    ("bo", some(steering_rule)),
+    ("mailroom", some(steering_rule)),
+  ] {
+    expect broken_rule(before, user, state => put_parcel(edit state, "ann", corridor_parcel(3)))
+      == expected
+    expect broken_rule(before, user, state => state.parcels.remove(("g", "ann", 1))) == expected
+  }
+}
+
+// Saves Ann's parcel as having gone through these people, in a change that ends at this round.
+fn rule_broken_by_moving(through: [Size], round: Int) -> Text? {
+  var parcel = corridor_parcel(3)
+  for at, to in through {
+    parcel.address(small_firm(6, [(parcel.holder(), to)]), to)
+    expect parcel.carry(corridor(6), Traffic {}, at + 1)
+  }
+
+  broken_rule(game_under_way(), "", state => {
+    put_parcel(edit state, "ann", parcel)
+    _ = state.games.update("g", game => { game.round = round })
+  })
+}
+
+test "a parcel only moves in a round, by one handoff, to where it was addressed" {
+  expect rule_broken_by_moving([1], 1) is none
+  expect rule_broken_by_moving([1], 0) == steering_rule
+  expect rule_broken_by_moving([2], 1) == steering_rule
+  expect rule_broken_by_moving([1, 2], each(1, 2)) == steering_rule
 }
