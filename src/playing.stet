@@ -27,7 +27,7 @@ fn view_hand(state: State, viewer: Viewer, game_id: Str) -> Hand {
   (firm, traffic) = (state.firm(game_id), state.traffic_in(game_id))
   var parcels = List<ParcelView>()
   for at, parcel in access.parcels(state, viewer, game_id) {
-    parcels.push(view_parcel(firm, traffic, at + 1, parcel))
+    parcels.push(view_parcel(game, firm, traffic, at + 1, parcel))
   }
 
   Hand { round: game.round, parcels }
@@ -110,7 +110,7 @@ fn readdress(
     firm = state.firm(game_id)
     parcel.address(firm, to) catch refusal { fail explain(refusal) }
     state.parcels.put((game_id, tx.user_id, number), Private(tx.user_id, parcel))
-    http.json_of(200, view_parcel(firm, state.traffic_in(game_id), number, parcel))
+    http.json_of(200, view_parcel(game, firm, state.traffic_in(game_id), number, parcel))
   })
 }
 

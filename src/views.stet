@@ -2,6 +2,7 @@
 import json { Json }
 import ./description { Description }
 import ./firm { Firm, PersonId, Tie, ties }
+import ./game { Game }
 import ./parcel { Parcel }
 import ./traffic { Traffic }
 
@@ -37,29 +38,67 @@ pub fn card(firm: Firm, id: PersonId) -> Card {
 // on the parcel if it reached them in the next one.
 pub data Acquaintance { person: Card, shares: List<Tie>, hold: Int }
 
+pub data StopView { person: Card, round: Int }
+
+pub type Status = traveling | delivered | undelivered
+
+// Only a parcel that's still traveling has acquaintances to choose from, and only one that was
+// delivered has its shortest chain.
 pub data ParcelView {
   number: Int,
+  status: Status,
   description: Text,
   hints: Description,
   shortest_handoffs: Int,
   holder: Card,
-  ready_in_round: Int,
+  ready_in_round: Int?,
   addressed_to: PersonId?,
   acquaintances: List<Acquaintance>,
+  route: List<StopView>,
+  shortest_chain: List<Card>?,
 }
 
 pub ParcelView is Json { writes_null = true }
 
-pub fn view_parcel(firm: Firm, traffic: Traffic, number: Int, parcel: Parcel) -> ParcelView {
+pub fn view_parcel(
+  game: Game,
+  firm: Firm,
+  traffic: Traffic,
+  number: Int,
+  parcel: Parcel,
+) -> ParcelView {
+  claim result.holder.id == parcel.holder()
+  claim every other in result.acquaintances { firm.knows(parcel.holder(), other.person.id) }
+  claim result.route.map(stop => stop.person.id) == parcel.route.map(stop => stop.person)
+  claim (result.shortest_chain is not none) == parcel.is_delivered()
+  claim if result.shortest_chain is some(chain) {
+    parcel.revealed_chain() == some(chain.map(person => person.id))
+  }
+
+  status: Status = if parcel.is_delivered() {
+    :delivered
+  } else if game.is_over() {
+    :undelivered
+  } else {
+    :traveling
+  }
+
+  is_traveling = status is :traveling
   ParcelView {
     number,
+    status,
     description: parcel.description().sentence(),
     hints: parcel.description(),
     shortest_handoffs: parcel.shortest_length(),
     holder: card(firm, parcel.holder()),
-    ready_in_round: parcel.stop().ready_round(),
-    addressed_to: parcel.next,
-    acquaintances: acquaintances(firm, traffic, parcel.holder()),
+    ready_in_round: if is_traveling { parcel.stop().ready_round() } else { none },
+    addressed_to: if is_traveling { parcel.next } else { none },
+    acquaintances: if is_traveling { acquaintances(firm, traffic, parcel.holder()) } else { [] },
+    route: parcel.route.map(stop => StopView {
+      person: card(firm, stop.person),
+      round: stop.arrived,
+    }),
+    shortest_chain: parcel.revealed_chain().map(chain => chain.map(id => card(firm, id))),
   }
 }
 

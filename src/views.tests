@@ -1,0 +1,39 @@
+import ./sample { corridor, corridor_parcel }
+
+// A parcel for person 3 in a corridor, which has been handed to each of these people in turn.
+fn parcel_through(people: [PersonId]) -> Parcel {
+  var parcel = corridor_parcel(3)
+  for at, to in people {
+    parcel.address(corridor(6), to)
+    expect parcel.carry(corridor(6), Traffic {}, at + 1)
+  }
+
+  parcel
+}
+
+fn view_at(round: Int, parcel: Parcel) -> ParcelView {
+  game = Game { ..Game("Spring post", 2, 20, 60, Moment.epoch()), round }
+  view_parcel(game, corridor(6), Traffic {}, 1, parcel)
+}
+
+test "a traveling parcel shows its holder's acquaintances, and nobody beyond" {
+  view = view_at(1, parcel_through([1]))
+  expect view.status == :traveling and view.holder.name == "Person 1"
+  expect view.acquaintances.map(other => other.person.id) == [0, 2]
+  expect view.acquaintances[0].shares == [:team, :department, :club, :former_job]
+  expect not json.encode(view).contains("Person 3")
+}
+
+test "delivery shows the route taken beside the shortest chain" {
+  view = view_at(each(5, 20), parcel_through([1, 0, 1, 2, 3]))
+  expect view.status == :delivered and view.acquaintances.is_empty()
+  expect view.route.map(stop => (stop.round, stop.person.id))
+    == [(0, 0), (1, 1), (2, 0), (3, 1), (4, 2), (5, 3)]
+  expect view.shortest_chain?.map(person => person.id) == some([0, 1, 2, 3])
+}
+
+test "a parcel that never arrives keeps its secret" {
+  view = view_at(20, parcel_through([1, 2]))
+  expect view.status == :undelivered and view.shortest_chain is none
+  expect not json.encode(view).contains("Person 3")
+}
