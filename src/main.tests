@@ -3,6 +3,7 @@ import json
 import tasks
 import server/access_test { Customer }
 import server/request_search
+import server/two_worlds
 import server/scenarios {
   Reply, TestClient, anonymous, as_user, becomes_true, day, move_clock, power_loss, start,
   stored_rows, wait,
@@ -186,6 +187,32 @@ test "entry closes halfway, and play stops after the last round" with scenarios 
     expect call_round(mailroom, game, 20).json_at("next_round_at") == "null"
     expect call_round(mailroom, game, 21).text_at("error") == "game_over"
     expect ann.delete("{game}/parcels/1/address").text_at("error") == "game_over"
+  })
+}
+
+test "a player's contacts grow with their own handoffs, and not with a rival's" with scenarios {
+  with_server(() => {
+    mailroom = log_in("mailroom")
+    game = open_game(mailroom)
+    (ann, bo) = (join(game, "ann"), join(game, "bo"))
+    (anns, bos) = (ann.get("{game}/contacts"), bo.get("{game}/contacts"))
+    for number in 1..=3 { _ = address_to_first(ann, game, number) }
+    _ = call_round(mailroom, game, 1)
+
+    expect ann.get("{game}/contacts").int_at("contacts.size") > anns.int_at("contacts.size")
+    expect bo.get("{game}/contacts").body == bos.body
+    expect mailroom.get("{game}/contacts").status() == 404
+  })
+}
+
+// Ann addresses her parcel in only one of two worlds, and then the others try every route.
+test "nobody else can tell where Ann means to send a parcel" with scenarios {
+  set_time_limit(120s)
+  two_worlds.run(with_server, worlds => {
+    game = open_game(log_in("mailroom"))
+    (ann, bo) = (join(game, "ann"), join(game, "bo"))
+    to = ann.get("{game}/parcels").int_at("parcels.0.acquaintances.0.person.id")
+    _ = worlds.secretly(owner: ann, outsiders: [bo, anonymous()], () => address(ann, game, 1, to))
   })
 }
 

@@ -11,11 +11,12 @@ import ./firm { PersonId }
 import ./game { Round }
 import ./parcel { Parcel, Refusal }
 import ./state { database, Parcels, Player, State }
-import ./views { ParcelView, view_parcel }
+import ./views { Contact, ParcelView, contacts, view_parcel }
 
 pub fn add_routes(edit router: http.Router<Text>) {
   router.write("POST /games/:game_id/players", join)
   router.read("GET /games/:game_id/parcels", list_parcels)
+  router.read("GET /games/:game_id/contacts", list_contacts)
   router.write("PUT /games/:game_id/parcels/:number/address", set_address)
   router.write("DELETE /games/:game_id/parcels/:number/address", clear_address)
 }
@@ -77,6 +78,15 @@ spec fn only_adds_unaddressed(before: Parcels, after: Parcels) -> Bool {
 
 fn list_parcels(caller: SignedIn<Text>, request: Request, game_id: Str) -> Hand {
   database.read(request, state => view_hand(state, access.viewer_for(caller), game_id))
+}
+
+data Contacts is Json { contacts: List<Contact> }
+
+fn list_contacts(caller: SignedIn<Text>, request: Request, game_id: Str) -> Contacts {
+  database.read(request, state => {
+    parcels = access.parcels(state, access.viewer_for(caller), game_id)
+    Contacts { contacts: contacts(state.firm(game_id), parcels) }
+  })
 }
 
 data Address is Json { to: PersonId }

@@ -109,3 +109,47 @@ fn acquaintances(firm: Firm, traffic: Traffic, holder: PersonId) -> List<Acquain
     hold: traffic.hold(firm, id),
   })
 }
+
+// `known_by` is those of the player's holders who know this person, which is the way back to them.
+pub data Contact is Json { person: Card, known_by: List<PersonId> }
+
+// Everyone whom these parcels have uncovered: their holders, past and present, and whoever those
+// know.
+pub fn contacts(firm: Firm, parcels: [Parcel]) -> List<Contact> {
+  claim every contact in result {
+    (has_held(parcels, contact.person.id) or not contact.known_by.is_empty())
+      and every other in contact.known_by {
+        has_held(parcels, other) and firm.knows(contact.person.id, other)
+      }
+  }
+
+  holders = holders_of(parcels)
+  var found = List<Contact>()
+  for id, person in firm.people {
+    known_by = person.knows.filter(other => holders.has(other))
+    if holders.has(id) or not known_by.is_empty() {
+      found.push(Contact { person: card(firm, id), known_by })
+    }
+  }
+
+  found
+}
+
+spec fn has_held(parcels: [Parcel], person: Int) -> Bool {
+  any parcel in parcels {
+    any stop in parcel.route { stop.person == person }
+  }
+}
+
+fn holders_of(parcels: [Parcel]) -> Set<PersonId> {
+  claim every person: PersonId {
+    if result.has(person) { has_held(parcels, person) }
+  }
+
+  var holders = Set<PersonId>()
+  for parcel in parcels {
+    for stop in parcel.route { holders.add(stop.person) }
+  }
+
+  holders
+}

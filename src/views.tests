@@ -37,3 +37,13 @@ test "a parcel that never arrives keeps its secret" {
   expect view.status == :undelivered and view.shortest_chain is none
   expect not json.encode(view).contains("Person 3")
 }
+
+test "contacts are kept after a parcel has moved on" {
+  found = contacts(corridor(6), [corridor_parcel(3), parcel_through([1, 2, 1, 0])])
+  expect found.map(contact => (contact.person.id, contact.known_by))
+    == [(0, [1]), (1, [0, 2]), (2, [1]), (3, [2])]
+}
+
+test "a new parcel uncovers only its holder and their acquaintances" {
+  expect contacts(corridor(6), [corridor_parcel(3)]).map(contact => contact.person.id) == [0, 1]
+}
