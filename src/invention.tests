@@ -1,11 +1,12 @@
 import graph
+import ./bot
 import ./deal { Deal, deal_hand }
-import ./description { Description }
 import ./firm { ties }
-import ./game { Round }
+import ./game { Game }
 import ./parcel { Parcel }
 import ./sample { invented_firm }
 import ./traffic { Traffic }
+import ./views { view_parcel }
 
 test "a firm has thousands of people, each with a name of their own" {
   people = invented_firm(1).people
@@ -55,35 +56,13 @@ test "the seed decides the firm" {
   expect invented_firm(1) != invented_firm(2)
 }
 
-// How promising someone looks to a player who only has the hints.
-fn promise(person: Person, wanted: Description) -> Int {
-  if wanted.fits(person) { return 1000 }
-
-  shares_clue =
-    wanted.clue == :club(person.club) or wanted.clue == :former_employer(person.former_employer)
-  var score = -(person.floor - wanted.floor).abs() - person.busyness
-  if person.department == wanted.department { score += 5 }
-  if person.floor == wanted.floor { score += 8 }
-  if shares_clue { score += 7 }
-
-  is_nearby = person.floor == wanted.floor and person.department == wanted.department
-  if is_nearby and person.role == wanted.role { score += 7 }
-  score
-}
-
-// Plays a parcel by always choosing the most promising acquaintance who hasn't had it yet, and
-// returns the round in which it arrives.
-fn play_by_hints(firm: Firm, deal: Deal, last_round: Round) -> Int? {
+// Has the bot play a parcel in a game of the usual length, and returns the round in which it
+// arrives.
+fn play_by_hints(firm: Firm, deal: Deal) -> Int? {
+  game = Game("Spring post", 3, 60, 60, Moment.epoch())
   var parcel = Parcel(deal, 0)
-  for round in 1..=last_round {
-    to = firm.people[parcel.holder()].knows.max_by(
-      id => (
-        -parcel.route.count(stop => stop.person == id),
-        promise(firm.people[id], parcel.description()),
-      )
-    )
-
-    parcel.address(firm, to)
+  for round in 1..=game.last_round {
+    parcel.address(firm, bot.choose(view_parcel(game, firm, Traffic {}, 1, parcel)))
     _ = parcel.carry(firm, Traffic {}, round)
     if parcel.is_delivered() { return round }
   }
@@ -96,7 +75,7 @@ test "the hints are enough to steer by, but seldom along the shortest chain" {
   var rng = random.new(1), rounds = List<Int>()
   for _ in 0..30 {
     for deal in deal_hand(firm, edit rng, [3, 4, 5]) {
-      if play_by_hints(firm, deal, 60) is some(round) { rounds.push(round) }
+      if play_by_hints(firm, deal) is some(round) { rounds.push(round) }
     }
   }
 

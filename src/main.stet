@@ -15,14 +15,16 @@ import ./accounts
 import ./hosting
 import ./playing
 import ./rounds
+import ./standings
 import ./state { database, mailroom_role }
 
-// A stored parcel can only be read for its own player, or by a mail round or the store's rules,
-// which return nothing.
+// A stored parcel can only be read for its own player, by a mail round or the store's rules, which
+// return nothing, or by the standings, which only return totals.
 claim never uses private_rows.read_as except [
   access.viewer_for,
   access.writer_for,
   rounds.make_round,
+  standings.standings,
   state.State.rules,
 ]
 

@@ -8,6 +8,9 @@ import server/scenarios {
   Reply, TestClient, anonymous, as_user, becomes_true, day, move_clock, power_loss, start,
   stored_rows, wait,
 }
+import ./bot
+import ./standings { Standing }
+import ./views { ParcelView }
 
 fn with_server(scene: fn()) {
   settings = ["MAILROOM_NAME=mailroom", "MAILROOM_PASSWORD=mailroom password"]
@@ -216,6 +219,46 @@ test "nobody else can tell where Ann means to send a parcel" with scenarios {
   })
 }
 
+fn parcels(player: TestClient, game: Str) -> List<ParcelView> {
+  json.decode<List<ParcelView>>(player.get("{game}/parcels").json_at("parcels"))
+}
+
+test "a whole game: parcels arrive, reveal their chains and count in the standings" with scenarios {
+  set_time_limit(120s)
+  with_server(() => {
+    mailroom = log_in("mailroom")
+    game = "/games/{mailroom.post("/games", `{"name":"Spring post"}`).text_at("id")}"
+    (ann, idle) = (join(game, "ann"), join(game, "idle"))
+    for round in 1..=60 {
+      traveling = parcels(ann, game).filter(parcel => parcel.status is :traveling)
+      if traveling.is_empty() { break }
+      for parcel in traveling {
+        expect parcel.shortest_chain is none
+        expect address(ann, game, parcel.number, bot.choose(parcel)).status() == 200
+      }
+
+      _ = call_round(mailroom, game, round)
+    }
+
+    var rounds = 0, handoffs = 0
+    for parcel in parcels(ann, game) {
+      chain = parcel.shortest_chain else panic("the bot should deliver every parcel")
+      expect chain.size == parcel.shortest_handoffs + 1 and chain.size <= parcel.route.size
+      expect chain[0] == parcel.route[0].person and chain.last() == parcel.holder
+      expect address(ann, game, parcel.number, chain[chain.size - 2].id).text_at("error")
+        == "already_delivered"
+      rounds += parcel.route[parcel.route.size - 1].round
+      handoffs += parcel.route.size - 1
+    }
+
+    expect json.decode<List<Standing>>(idle.get("{game}/standings").json_at("standings")) == [
+      Standing { rank: 1, name: "ann", delivered: 3, rounds, handoffs },
+      Standing { rank: 2, name: "idle", delivered: 0, rounds: 0, handoffs: 0 },
+    ]
+    expect idle.get("/games/none/standings").status() == 404
+  })
+}
+
 fn newest_round(player: TestClient) -> Int { player.get("/games").int_at("games.0.round") }
 
 test "rounds come by the timetable until the game is over" with scenarios {
@@ -345,13 +388,15 @@ fn set_up_player(name: Str) -> Customer {
 test "each route keeps players apart" with scenarios {
   set_time_limit(5m)
 
-  // Anyone may find and join any game.
+  // Anyone may find any game, follow its standings and join it.
   access_test.run(with_server, set_up_player, [
     :shared("/games"),
+    :shared("GET /games/:game_id/standings"),
     :shared_input("/games/*", "game_id"),
   ])
 }
 
 test "no sequence of requests breaks a rule" (seed: request_search.Seed) with scenarios {
+  set_time_limit(5m)
   request_search.run(with_server, seed, set_up_player)
 }

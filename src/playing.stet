@@ -10,6 +10,7 @@ import ./deal { Deal, deal_hand }
 import ./firm { PersonId }
 import ./game { Round }
 import ./parcel { Parcel, Refusal }
+import ./standings { Standing, standings }
 import ./state { database, Parcels, Player, State }
 import ./views { Contact, ParcelView, contacts, view_parcel }
 
@@ -17,6 +18,7 @@ pub fn add_routes(edit router: http.Router<Text>) {
   router.write("POST /games/:game_id/players", join)
   router.read("GET /games/:game_id/parcels", list_parcels)
   router.read("GET /games/:game_id/contacts", list_contacts)
+  router.read("GET /games/:game_id/standings", list_standings)
   router.write("PUT /games/:game_id/parcels/:number/address", set_address)
   router.write("DELETE /games/:game_id/parcels/:number/address", clear_address)
 }
@@ -86,6 +88,15 @@ fn list_contacts(caller: SignedIn<Text>, request: Request, game_id: Str) -> Cont
   database.read(request, state => {
     parcels = access.parcels(state, access.viewer_for(caller), game_id)
     Contacts { contacts: contacts(state.firm(game_id), parcels) }
+  })
+}
+
+data Standings is Json { standings: List<Standing> }
+
+fn list_standings(_: SignedIn<Text>, request: Request, game_id: Str) -> Standings {
+  database.read(request, state => {
+    if not state.games.has(game_id) { fail error.not_found() }
+    Standings { standings: standings(state, game_id) }
   })
 }
 
