@@ -13,6 +13,7 @@ import ./traffic { Traffic }
 pub fn add_routes(edit router: http.Router<Text>) {
   router.read("GET /games", list_games)
   router.write("POST /games", open_game)
+  router.write("DELETE /games/:game_id", remove_game)
   router.write("POST /games/:game_id/rounds", call_round)
 }
 
@@ -72,6 +73,14 @@ fn open_game(caller: Staff<Text>, request: Request, new: NewGame) -> Response {
     state.firms.insert(id, firm)
     state.traffic.insert(id, Traffic {})
     Created(view_game(id, game)).respond()
+  })
+}
+
+fn remove_game(caller: Staff<Text>, request: Request, game_id: Str) -> Response {
+  database.write(request, caller, (state, _) => {
+    if not state.games.has(game_id) { fail error.not_found() }
+    state.remove_game(game_id)
+    http.empty(204)
   })
 }
 

@@ -351,6 +351,21 @@ test "logging out ends a player's access to their parcels" with scenarios {
   })
 }
 
+test "removing a game removes all its rows, and leaves other games alone" with scenarios {
+  with_server(() => {
+    mailroom = log_in("mailroom")
+    (game, other) = (open_game(mailroom), open_game(mailroom))
+    (ann, bo) = (join(game, "ann"), join(other, "bo"))
+    expect ann.delete(game).status() == 403
+    expect mailroom.delete(game).status() == 204
+    expect mailroom.delete(game).status() == 404
+
+    expect ann.get("{game}/parcels").status() == 404 and ann.get("{game}/contacts").status() == 404
+    for name in ["games", "firms", "traffic", "players"] { expect stored_rows(name).size == 1 }
+    expect stored_rows("parcels").size == 3 and bo.get("{other}/parcels").status() == 200
+  })
+}
+
 test "a deleted account's parcels go with it" with scenarios {
   with_server(() => {
     (game, ann, bo) = (open_game(log_in("mailroom")), sign_up("ann"), sign_up("bo"))
@@ -381,7 +396,7 @@ fn set_up_player(name: Str) -> Customer {
   Customer {
     people: [player],
     staff: [mailroom],
-    staff_only: ["POST /games", "POST /games/:game_id/rounds"],
+    staff_only: ["POST /games", "DELETE /games/:game_id", "POST /games/:game_id/rounds"],
   }
 }
 

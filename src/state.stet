@@ -50,6 +50,16 @@ pub fn State.traffic_in(self, game_id: Str) -> Traffic {
   @traffic.get(game_id) else panic("every game has its traffic")
 }
 
+pub fn State.remove_game(edit self, game_id: Str) {
+  // A new table won't compile until it's listed here.
+  State { games: _, firms: _, traffic: _, players: _, parcels: _ } = self
+  @games.remove(game_id)
+  @firms.remove(game_id)
+  @traffic.remove(game_id)
+  _ = @players.remove_range(:under(game_id))
+  _ = @parcels.remove_range(:under(game_id))
+}
+
 // Deletes a removed member's rows. The library calls it as that member.
 pub fn State.remove_member(edit self, edit tx: Tx, _member_id: Str) {
   // A new table won't compile until it's listed here.
