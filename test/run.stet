@@ -1,13 +1,22 @@
-// Tries the built server, with real sockets and files.
+// Plays the largest game on the built server, with real sockets, files and time.
 import exec
 import json { Json }
 import settings
+import tasks
 import web
 
 data Login is Json { name: Text, password: Text }
 data Session is Json { token: Text }
-data Game is Json { id: Text, chain_lengths: List<Int> }
+data Game is Json { id: Text, round: Int }
+data Games is Json { games: List<Game> }
+data Card { id: Int }
+data Acquaintance { person: Card }
+data Parcel { number: Int, holder: Card, acquaintances: List<Acquaintance> }
+data Hand is Json { parcels: List<Parcel> }
+data Standing { name: Text }
+data Standings is Json { standings: List<Standing> }
 
+const max_players = 500
 const password = "a long password"
 
 // Starts the server, and waits until it says that it's ready.
@@ -28,13 +37,55 @@ fn start() -> exec.Child {
   server
 }
 
-fn main() {
+// `door` is "join" or "login".
+fn enter(door: Str, name: Str) -> web.Client {
   url = settings.url("URL") else panic("URL isn't set")
-  var mailroom = web.Client { site: web.site(url) }, server = start()
-  login = json.encode(Login { name: "mailroom", password })
-  mailroom.auth = web.bearer_from_secret(mailroom.post_json<Session>("/login", login).token, url)
-  game = mailroom.post_json<Game>("/games", `{"name":"Spring post"}`)
-  if game.chain_lengths != [3, 4, 5] { panic("the game has the wrong parcels") }
+  var client = web.Client { site: web.site(url) }
+  session = client.post_json<Session>("/{door}", json.encode(Login { name, password }))
+  client.auth = web.bearer_from_secret(session.token, url)
+  client
+}
+
+// Joins the game and addresses every parcel. Returns whom they're addressed to.
+fn play(player: web.Client, game: Str) -> List<Int> {
+  player.post_json<Hand>("/games/{game}/players", `{}`).parcels.map(parcel => {
+    to = parcel.acquaintances[0].person.id
+    request = web.Request { method: "PUT", body: :json(json.object().put("to", to).finish()) }
+    _ = player.request("/games/{game}/parcels/{parcel.number}/address", request)
+    to
+  })
+}
+
+fn main() {
+  var server = start()
+  mailroom = enter("login", "mailroom")
+  game = mailroom.post_json<Game>("/games", `{"name":"Large","parcels":6,"rounds":200}`).id
+  players = List.filled_by(max_players, number => enter("join", "player{number}"))
+  chosen = players.map(player => play(player, game))
+  if mailroom.send("/games/{game}/players", web.Request { method: "POST" }).status() != some(409) {
+    panic("a full game took another player")
+  }
+
+  // The round is really on the disk.
+  _ = mailroom.post_json<Game>("/games/{game}/rounds", `{"round":1}`)
+  _ = exec.stop(server, :kill, 0s)
+  server = start()
+  for at, player in players {
+    holders = player.get_json<Hand>("/games/{game}/parcels").parcels.map(parcel => parcel.holder.id)
+    if holders.size != 6 or holders != chosen[at] { panic("a parcel isn't where it was sent") }
+  }
+
+  standings = mailroom.get_json<Standings>("/games/{game}/standings").standings
+  if standings.size != max_players { panic("a player is missing from the standings") }
+  _ = mailroom.request("/games/{game}", web.Request { method: "DELETE" })
+
+  // Rounds come by the real clock too.
+  _ = mailroom.post_json<Game>("/games", `{"name":"Quick","round_seconds":1}`)
+  deadline = Clock.monotonic() + 30s
+  while mailroom.get_json<Games>("/games").games[0].round < 2 {
+    if Clock.monotonic() > deadline { panic("the timetable made no rounds") }
+    _ = tasks.sleep(200ms)
+  }
 
   if exec.stop(server, :term, 10s) is not :exited(0) { panic("the server didn't stop cleanly") }
 }
