@@ -49,7 +49,7 @@ pub fn Game.takes_players(self) -> Bool { @round <= @last_round / 2 }
 pub fn Game.count_round(edit self, now: Moment) {
   require not @is_over()
 
-  claim @round == old @round + 1
+  claim @round == old @round + 1 and @chain_lengths == old @chain_lengths
 
   @round += 1
   length = Duration.from_seconds(@round_seconds)

@@ -91,6 +91,13 @@ pub State is saved_state.Stored {
       players.all_changes(before.players, ((id, _), _, _) => players.count_under(id) <= 500)
     tx.guard_rule("a game has at most 500 players", has_room, message: "This game is full.")
 
+    are_lengths_fixed = games.all_changes(before.games, (_, was, game) => {
+      was is none or game is none or was?.chain_lengths == game?.chain_lengths
+    })
+
+    kept_lengths_fixed = tx.keeps_rule("a game's chain lengths never change", are_lengths_fixed)
+    proved require kept_lengths_fixed
+
     are_firms_fixed = firms.all_changes(before.firms, (id, _, _) => {
       not (before.games.has(id) and games.has(id))
     })

@@ -63,6 +63,14 @@ fn put_parcel(edit state: State, player: Str, parcel: Parcel) {
   state.parcels.put(("g", player, 1), Private(player, parcel))
 }
 
+test "a game's chain lengths never change" {
+  rule = broken_rule(game_under_way(), "mailroom", state => {
+    _ = state.games.update("g", game => { game.chain_lengths[0] = 5 })
+  })
+
+  expect rule == "a game's chain lengths never change"
+}
+
 test "a game's firm never changes" {
   expect broken_rule(
     game_under_way(),
