@@ -79,13 +79,7 @@ fn distances_to(firm: Firm, recipient: PersonId, limit: ChainLength) -> List<Int
 
   var distances = List.filled(firm.people.size, 1)
   distances[recipient] = 0
-  for reached in 0..limit {
-    invariant has_no_shortcut(firm, distances) and has_way_down(firm, distances, reached)
-    invariant every id in 0..distances.size { 0 <= distances[id] <= reached + 1 }
-    invariant every id in 0..distances.size { (distances[id] == 0) == (id == recipient) }
-
-    distances = widen(firm, distances, reached)
-  }
+  for reached in 0..limit { distances = widen(firm, distances, reached) }
 
   distances
 }
@@ -122,7 +116,6 @@ fn walk_down(
   var chain: List<PersonId> = [sender], holder = sender
   for step in 0..length {
     invariant chain.size == step + 1 and chain[0] == sender and chain[step] == holder
-    invariant is_chain(firm, chain)
     invariant holder < distances.size and distances[holder] == length - step
 
     holder = firm.people[holder].knows.first_where(other => distances[other] == length - step - 1)

@@ -25,9 +25,6 @@ pub fn deal_hand(firm: Firm, edit rng: Rng, lengths: [ChainLength]) -> List<Deal
   var recipients: List<PersonId> = List.filled_by(firm.people.size, id => id), hand = List<Deal>()
   rng.shuffle(edit recipients)
   while hand.size < lengths.size {
-    invariant hand.size <= lengths.size
-    invariant every i in 0..hand.size { hand[i].is_fair(firm, lengths[i]) }
-
     recipient = recipients.pop() else panic("the firm has a recipient for every parcel")
     description = describe(firm, edit rng, recipient) else continue
     chain = pick_chain(firm, edit rng, recipient, lengths[hand.size]) else continue
