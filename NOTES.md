@@ -19,3 +19,18 @@
 5. My rivals' parcels have shortest chains just as long as mine, and the chain that I'm shown on
    delivery really is a shortest one.
 6. I see only the people whom my own parcels have uncovered. Nobody else sees or steers my parcels.
+
+## Other rules
+- A parcel's first holder never sits on it, so rivals start alike.
+- Parcels that reach someone in the same round don't slow each other, so no player goes first.
+- One player's parcels are for different people, but rivals may happen to share a recipient.
+- Rivals' chains are equally long, but the people along them may be more or less busy.
+- A player can't leave a game and be dealt again. Deleting an account takes it out of the standings.
+- A late joiner's rounds are counted from when they joined.
+- A round that the mailroom calls counts as one of the game's rounds. The next is then at the first
+  time on the timetable that's at least half an interval away.
+- Rounds that were missed while the server was down are put off: one is made when it's back.
+- The timetable doesn't pause for nights or weekends.
+- Addressing a parcel to a stranger gets the same refusal as to someone who doesn't exist.
+- Anyone who's signed in sees every game's standings. The mailroom can't see players' parcels.
+- There are at most 100 games, each with at most 500 players. Past either, the request gets 409.

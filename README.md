@@ -1,4 +1,92 @@
 # Parcel by Acquaintance
 
-An HTTP service for a slow office game, in which players forward imaginary parcels through an
-invented firm, from one acquaintance to the next. SPEC.md describes it.
+An HTTP service for a slow office game. The mailroom opens a game in a newly invented firm of 3,000
+people, who are linked by teams, floors, clubs and former jobs. Each player guides several parcels
+from acquaintance to acquaintance, knowing only that one is for, say, *"An auditor in Legal on floor
+12, who is in the chess club."* Delivery reveals the route taken beside the shortest chain.
+
+## Running it
+
+    stet build
+    MAILROOM_NAME=mailroom MAILROOM_PASSWORD='a long password' tmp/main
+
+It listens on `HOST` and `PORT` (127.0.0.1:8080), and keeps its data in the folder `DATA` (data/).
+The two settings above create the mailroom's account. In another terminal:
+
+```sh
+api=127.0.0.1:8080
+field() { python3 -c "import json, sys; print(json.load(sys.stdin)$1)"; }
+log_in() { curl -s $api/$1 --json "{\"name\":\"$2\",\"password\":\"a long password\"}" | field "['token']"; }
+mailroom="Authorization: Bearer $(log_in login mailroom)"
+ann="Authorization: Bearer $(log_in join ann)"
+
+# The mailroom opens a game. Ann joins it, and addresses her first parcel.
+game=$api/games/$(curl -s $api/games -H "$mailroom" --json '{"name":"Spring post"}' | field "['id']")
+to=$(curl -s -X POST $game/players -H "$ann" | field "['parcels'][0]['acquaintances'][0]['person']['id']")
+curl -s -X PUT $game/parcels/1/address -H "$ann" --json "{\"to\":$to}" | field "['description']"
+
+# The first round is due in 12 hours, but the mailroom can call it now.
+curl -s $game/rounds -H "$mailroom" --json '{"round":1}'
+curl -s $game/parcels -H "$ann" | field "['parcels'][0]['route']"
+```
+
+## How to play
+
+- Everyone is dealt parcels whose shortest chains have 3, 4 and 5 handoffs, and then 3, 4 and 5
+  again if there are more. You can join until half of the rounds have been made.
+- Address each parcel to one of its holder's `acquaintances`. You can change your mind until it
+  moves, which it does in the first mail round from its `ready_in_round` on.
+- An acquaintance's `hold` is how many rounds they'd sit on a parcel that reached them in the next
+  one. It's up to 2 for being busy, plus 1 for each parcel that anyone handed them in the last five
+  rounds, up to 3 more.
+- Teammates know each other. So do people who share two of a floor, a club and a former employer,
+  and those with the same role in the same department on one floor. Team leads know the leads above
+  and below them, and each club has a secretary who knows many members, but they're all busy.
+- Most deliveries wins. Ties go to the fewest rounds that those parcels took, and then the fewest
+  handoffs.
+
+## Routes
+
+Bodies are JSON. All but the first need `Authorization: Bearer TOKEN`.
+
+| Route | What it does |
+|-|-|
+| `POST /join`, `POST /login` | Signs up or logs in with `{name, password}`, and returns a `token` |
+| `POST /logout`, `DELETE /me` | Ends the session, or deletes the account and its parcels |
+| `GET /games` | Lists the games, newest first |
+| `POST /games/:id/players` | Joins a game, and returns your parcels |
+| `GET /games/:id/parcels` | Your parcels, each with its `description`, `holder`, `acquaintances` and `route`, and its `shortest_chain` once delivered |
+| `PUT /games/:id/parcels/:number/address` | Addresses a parcel, with `{to: person's id}`. `DELETE` keeps it where it is |
+| `GET /games/:id/contacts` | Everyone whom your parcels have uncovered, and which holders know them |
+| `GET /games/:id/standings` | Each player's rank and totals |
+| `POST /games` | Mailroom only. Opens a game with `{name, parcels, rounds, round_seconds}`: 2 to 6 parcels (3 by default), 20 to 200 rounds (60), and from a second to a week apart (12 hours) |
+| `POST /games/:id/rounds` | Mailroom only. Makes the next round now, given its number as `{round}` |
+| `DELETE /games/:id` | Mailroom only. Removes a game |
+
+A refusal is `{error, message}`. The game's own are 409s: `already_joined`, `entry_closed`,
+`not_acquainted`, `already_delivered`, `wrong_round` and `game_over`. `GET /healthz` is for monitors.
+
+## What's proved, and what's only tested
+
+**Proved:**
+- Each parcel that's dealt has a real chain to its recipient, of the length that was asked for, and
+  no chain is shorter. Its description fits the recipient and nobody else.
+- No route or timetable can change a game's firm or chain lengths, address a parcel to someone whom
+  its holder doesn't know, or address another player's parcel.
+- A parcel only moves in a mail round, by one handoff, to the person it was addressed to, and once
+  its hold has run out. A parcel that's carried when it's addressed and ready does move.
+- In a parcel's view, the holder and the route are its own, the acquaintances are the holder's, and
+  the shortest chain is there exactly when it has been delivered. The contacts are only people who
+  have held the parcels in question, or know someone who has.
+- Only the code that serves a parcel's own player, mail rounds, the store's rules and the standings
+  can look inside a stored parcel.
+
+The proofs take the store and sign-in libraries on trust, and don't rule out a panic.
+
+**Checked on every change:** a parcel that's saved for a new player has a real chain of its game's
+length and a description that fits one person, so rivals' chains match. Only the mailroom opens or
+removes a game.
+
+**Only tested:** that dealing always finds a parcel; that acquaintance is mutual and the hints can
+be steered by; how long holds are; that a round carries every parcel; the timetable; the standings;
+that the replies show nothing more; and what survives races, crashes and a failing disk.
