@@ -30,7 +30,14 @@ pub fn Parcel.new(deal: Deal, round: Round) -> Parcel {
 }
 
 pub fn Parcel.stop(self) -> Stop { @route[@route.size - 1] }
-pub fn Parcel.holder(self) -> PersonId { @stop().person }
+
+pub fn Parcel.holder(self) -> PersonId {
+  // The code and its claims both call this, so only this claim would notice a mistake in it.
+  claim @route.last()?.person == result
+
+  @stop().person
+}
+
 pub fn Parcel.handoffs(self) -> Int { @route.size - 1 }
 pub fn Parcel.is_delivered(self) -> Bool { @holder() == @deal.recipient() }
 pub fn Parcel.description(self) -> Description { @deal.description }
