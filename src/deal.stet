@@ -21,10 +21,15 @@ pub spec fn Deal.is_fair(self, firm: Firm, length: Int) -> Bool {
 pub fn deal_hand(firm: Firm, edit rng: Rng, lengths: [ChainLength]) -> List<Deal> {
   claim result.size == lengths.size
   claim every i in 0..lengths.size { result[i].is_fair(firm, lengths[i]) }
+  claim result.all_distinct(deal => deal.chain.last())
 
   var recipients: List<PersonId> = List.filled_by(firm.people.size, id => id), hand = List<Deal>()
   rng.shuffle(edit recipients)
   while hand.size < lengths.size {
+    invariant recipients.all_distinct(id => id)
+    invariant hand.all_distinct(deal => deal.chain.last())
+    invariant every deal in hand { not recipients.has(deal.recipient()) }
+
     recipient = recipients.pop() else panic("the firm has a recipient for every parcel")
     description = describe(firm, edit rng, recipient) else continue
     chain = pick_chain(firm, edit rng, recipient, lengths[hand.size]) else continue

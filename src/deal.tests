@@ -1,4 +1,4 @@
-import ./sample { invented_firm }
+import ./sample { corridor, invented_firm }
 
 test "the largest hand has its lengths, and a different recipient for each parcel" {
   firm = invented_firm(each(0..10))
@@ -10,6 +10,13 @@ test "the largest hand has its lengths, and a different recipient for each parce
     fitting = firm.people.filter(person => deal.description.fits(person))
     expect fitting == [firm.people[deal.recipient()]]
   }
+}
+
+// Chance alone would give six different recipients here about once in 65 hands.
+test "a hand with as many parcels as the firm has people is for each of them once" (seed: Int) {
+  var rng = random.new(seed)
+  hand = deal_hand(corridor(6), edit rng, [3, 3, 3, 3, 3, 3])
+  expect hand.map(deal => deal.recipient()).sorted() == [0, 1, 2, 3, 4, 5]
 }
 
 test "nearly everyone can be the recipient of the longest chain" {
