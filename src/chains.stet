@@ -138,3 +138,53 @@ proof fn no_chain_beats_the_distance(firm: Firm, distances: [Int], chain: [Perso
     no_chain_beats_the_distance(firm, distances, chain[..chain.size - 1])
   }
 }
+
+// ## Checking a chain
+
+// Whether this is a chain of `length` handoffs, with none shorter between the same two people.
+pub fn is_shortest(firm: Firm, chain: [PersonId], length: ChainLength) -> Bool {
+  claim result == (chain.size == length + 1 and is_shortest_chain(firm, chain))
+
+  chain.size == length + 1
+    and (every i in 1..chain.size { firm.are_acquainted(chain[i - 1], chain[i]) })
+    and find_chain(firm, chain[0], chain[length], length - 1) is none
+}
+
+spec fn connects(firm: Firm, chain: [PersonId], sender: PersonId, recipient: PersonId) -> Bool {
+  is_chain(firm, chain) and chain[0] == sender and chain[chain.size - 1] == recipient
+}
+
+// Tries every route of up to `limit` handoffs. People know about a dozen others, so for so few
+// handoffs that's quicker than measuring everyone's distance.
+fn find_chain(firm: Firm, sender: PersonId, recipient: PersonId, limit: Int) -> List<PersonId>? {
+  require sender < firm.people.size, 0 <= limit < 5
+  decreases limit
+
+  claim if result is some(chain) {
+    connects(firm, chain, sender, recipient) and chain.size <= limit + 1
+  } else {
+    every chain: List<PersonId> {
+      if connects(firm, chain, sender, recipient) { chain.size > limit + 1 }
+    }
+  }
+
+  if sender == recipient { return [sender] }
+  if limit == 0 { return none }
+  for at, other in firm.people[sender].knows {
+    invariant every chain: List<PersonId> {
+      every i in 0..at {
+        if connects(firm, chain, firm.people[sender].knows[i], recipient) { chain.size > limit }
+      }
+    }
+
+    if find_chain(firm, other, recipient, limit - 1) is some(rest) { return [sender] + rest }
+  }
+
+  prove every chain: List<PersonId> {
+    if connects(firm, chain, sender, recipient) { chain.size > limit + 1 }
+  } by {
+    prove connects(firm, chain[1..], chain[1], recipient)
+  }
+
+  none
+}

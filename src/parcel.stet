@@ -1,10 +1,11 @@
 // A parcel on its way. Its deal is private to this module, which keeps the recipient and the
 // shortest chain secret until the parcel is delivered.
 import server/store
+import ./chains { is_shortest }
 import ./deal { Deal }
 import ./description { Description }
 import ./firm { Firm, PersonId }
-import ./game { Round }
+import ./game { ChainLength, Round }
 import ./traffic { Hold, Traffic }
 
 pub data Stop { person: PersonId, arrived: Round, hold: Hold }
@@ -96,13 +97,17 @@ pub fn Parcel.is_well_addressed(self, firm: Firm) -> Bool {
   if @next is some(to) { firm.are_acquainted(@holder(), to) } else { true }
 }
 
-pub fn Parcel.starts_fairly(self, firm: Firm, length: Int) -> Bool {
-  chain = @deal.chain
-  chain.size == length + 1
-    and @route.size == 1
-    and @route[0].person == chain[0]
-    and (every i in 1..chain.size { firm.are_acquainted(chain[i - 1], chain[i]) })
-    and @deal.description.singles_out(firm, chain[length])
+// It was fairly dealt in this round, and its first holder is ready to pass it on.
+pub fn Parcel.starts_fairly(self, firm: Firm, length: ChainLength, round: Round) -> Bool {
+  claim result
+    == (@deal.is_fair(firm, length)
+      and @route == [Stop { person: @deal.chain[0], arrived: round, hold: 0 }]
+      and @next is none)
+
+  is_shortest(firm, @deal.chain, length)
+    and @deal.description.singles_out(firm, @deal.chain[length])
+    and @route == [Stop { person: @deal.chain[0], arrived: round, hold: 0 }]
+    and @next is none
 }
 
 pub fn Parcel.has_stayed(self, before: Parcel) -> Bool {

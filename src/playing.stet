@@ -58,23 +58,33 @@ fn join(caller: SignedIn<Text>, request: Request, game_id: Str) -> Response {
 }
 
 fn add_parcels(edit parcels: Parcels, game_id: Str, player: Str, hand: [Deal], round: Round) {
-  claim only_adds_unaddressed(old parcels, parcels)
+  claim only_adds(old parcels, parcels, game_id, player, hand, round)
 
   for at, deal in hand {
-    invariant only_adds_unaddressed(old parcels, parcels)
+    invariant only_adds(old parcels, parcels, game_id, player, hand, round)
 
     parcels.insert((game_id, player, at + 1), Private(player, Parcel(deal, round)))
   }
 }
 
-// This is what the proofs of the store's rules need to know about joining.
-spec fn only_adds_unaddressed(before: Parcels, after: Parcels) -> Bool {
+// The only rows that differ are new ones, and each is the parcel that this hand has for its number.
+spec fn only_adds(
+  before: Parcels,
+  after: Parcels,
+  game_id: Str,
+  player: Str,
+  hand: [Deal],
+  round: Round,
+) -> Bool {
   every key: (Text, Text, Int) {
     identical(after.row(key), before.row(key))
       or (before.row(key) is none
+        and key.0 == game_id
+        and key.1 == player
+        and 1 <= key.2 <= hand.size
         and after.row(key) is some(stored)
-        and stored.read(private_rows.read_as(key.1)) is some(dealt)
-        and dealt.next is none)
+        and stored.read(private_rows.read_as(player)) is some(dealt)
+        and dealt == Parcel(hand[key.2 - 1], round))
   }
 }
 

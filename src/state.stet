@@ -116,11 +116,15 @@ pub State is saved_state.Stored {
     start_fairly = parcels.all_changes(before.parcels, ((id, player, number), was, stored) => {
       if was is not none { return true }
       parcel = stored?.read(private_rows.read_as(player)) else return false
-      length = games.get(id)?.chain_lengths.get(number - 1) else return false
-      player == tx.user_id and parcel.starts_fairly(after.firm(id), length)
+      game = games.get(id) else return false
+      length = game.chain_lengths.get(number - 1) else return false
+      firm = firms.get(id) else return false
+      player == tx.user_id and parcel.starts_fairly(firm, length, game.round)
     })
 
-    tx.guard_rule("a parcel starts with a real chain, and one person who fits", start_fairly)
+    kept_fair_starts =
+      tx.keeps_rule("a parcel starts with a shortest chain, and one person who fits", start_fairly)
+    proved require kept_fair_starts
 
     are_well_addressed = parcels.all_changes(before.parcels, ((id, player, _), _, stored) => {
       parcel = stored?.read(private_rows.read_as(player)) else return true

@@ -1,6 +1,7 @@
 // These tests break each rule in `State.rules` on purpose. The routes never do, so nothing else
 // would notice if a rule were weakened or removed.
 import ./deal { Deal }
+import ./firm { PersonId }
 import ./sample { corridor, corridor_parcel, small_firm }
 
 // Returns the rule that this user would break by making this edit.
@@ -85,17 +86,40 @@ test "a parcel belongs to the player it's stored under" {
     == "a parcel belongs to the player it's stored under"
 }
 
-fn rule_broken_by_dealing(parcel: Parcel) -> Text? {
-  broken_rule(game_under_way(), "bo", state => put_parcel(edit state, "bo", parcel))
+const dealing_rule = "a parcel starts with a shortest chain, and one person who fits"
+
+// Returns the rule that Bo would break by taking this parcel, in this round of a game in this firm.
+fn rule_broken_by_dealing(parcel: Parcel, firm: Firm, round: Int = 0) -> Text? {
+  var before = State {}
+  add_game(edit before, "g")
+  _ = before.games.update("g", game => { game.round = round })
+  before.firms.insert("g", Frozen.of(firm))
+  broken_rule(before, "bo", state => put_parcel(edit state, "bo", parcel))
 }
 
 test "a parcel starts with a real chain of the game's length, and one person who fits" {
-  rule = "a parcel starts with a real chain, and one person who fits"
-  description = corridor_parcel(3).description()
-  expect rule_broken_by_dealing(corridor_parcel(3)) is none
-  expect rule_broken_by_dealing(corridor_parcel(4)) == rule
-  expect rule_broken_by_dealing(Parcel(Deal { chain: [0, 1, 4, 3], description }, 0)) == rule
-  expect rule_broken_by_dealing(Parcel(Deal { chain: [1, 2, 3, 4], description }, 0)) == rule
+  (firm, description) = (corridor(6), corridor_parcel(3).description())
+  expect rule_broken_by_dealing(corridor_parcel(3), firm) is none
+  expect rule_broken_by_dealing(corridor_parcel(4), firm) == dealing_rule
+  for chain in [[0, 1, 4, 3], [1, 2, 3, 4]] {
+    parcel = Parcel(Deal { chain: chain.map(id => PersonId(id)), description }, 0)
+    expect rule_broken_by_dealing(parcel, firm) == dealing_rule
+  }
+}
+
+test "a real chain isn't enough where there's a shorter one" {
+  links: List<(PersonId, PersonId)> = [(0, 1), (1, 2), (2, 3), (0, 5), (5, 4), (4, 3)]
+  expect rule_broken_by_dealing(corridor_parcel(3), small_firm(6, links)) is none
+
+  shortcut: (PersonId, PersonId) = each((0, 3), (0, 2), (1, 3), (5, 3), (0, 4))
+  expect rule_broken_by_dealing(corridor_parcel(3), small_firm(6, links + [shortcut]))
+    == dealing_rule
+}
+
+test "a parcel starts in the round that its game has reached" {
+  deal = Deal { chain: [0, 1, 2, 3], description: corridor_parcel(3).description() }
+  expect rule_broken_by_dealing(Parcel(deal, 7), corridor(6), round: 7) is none
+  expect rule_broken_by_dealing(Parcel(deal, each(0, 6, 8)), corridor(6), round: 7) == dealing_rule
 }
 
 test "a parcel is only addressed to an acquaintance" {
