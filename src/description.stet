@@ -49,6 +49,12 @@ pub fn describe(firm: Firm, edit rng: Rng, recipient: PersonId) -> Description? 
 }
 
 pub fn Description.sentence(self) -> Text {
+  // It leaves out no hint, since it may take all four to tell the recipient from someone else.
+  claim result.contains(@role) and result.contains(@department) and result.contains("{@floor}")
+  claim match @clue {
+    :club(name) | :former_employer(name) => result.contains(name)
+  }
+
   article = if @role.get(0) is some('a' | 'e' | 'i' | 'o' | 'u') { "An" } else { "A" }
   clue = match @clue {
     :club(club) => "is in the {club} club"

@@ -30,19 +30,33 @@ pub fn Parcel.new(deal: Deal, round: Round) -> Parcel {
   Parcel { deal, route: [Stop { person: deal.chain[0], arrived: round, hold: 0 }] }
 }
 
-pub fn Parcel.stop(self) -> Stop { @route[@route.size - 1] }
+// The code and its claims both call the next few, so only their own claims would notice a mistake.
+pub fn Parcel.stop(self) -> Stop {
+  claim @route.last() == result
+
+  @route[@route.size - 1]
+}
 
 pub fn Parcel.holder(self) -> PersonId {
-  // The code and its claims both call this, so only this claim would notice a mistake in it.
   claim @route.last()?.person == result
 
   @stop().person
 }
 
-pub fn Parcel.handoffs(self) -> Int { @route.size - 1 }
-pub fn Parcel.is_delivered(self) -> Bool { @holder() == @deal.recipient() }
+pub fn Parcel.is_delivered(self) -> Bool {
+  claim result == (@route.last()?.person == @deal.chain.last())
+
+  @holder() == @deal.recipient()
+}
+
+pub fn Parcel.shortest_length(self) -> Int {
+  claim result + 1 == @deal.chain.size
+
+  @deal.chain.size - 1
+}
+
 pub fn Parcel.description(self) -> Description { @deal.description }
-pub fn Parcel.shortest_length(self) -> Int { @deal.chain.size - 1 }
+pub fn Parcel.handoffs(self) -> Int { @route.size - 1 }
 
 pub fn Parcel.revealed_chain(self) -> List<PersonId>? {
   claim result == if @route.last()?.person == @deal.chain.last() { some(@deal.chain) } else { none }
@@ -103,6 +117,9 @@ pub fn Parcel.starts_fairly(self, firm: Firm, length: ChainLength, round: Round)
     == (@deal.is_fair(firm, length)
       and @route == [Stop { person: @deal.chain[0], arrived: round, hold: 0 }]
       and @next is none)
+
+  // So the hints that its player is given fit the recipient, and nobody else.
+  claim if result { @description().singles_out(firm, @deal.chain[length]) }
 
   is_shortest(firm, @deal.chain, length)
     and @deal.description.singles_out(firm, @deal.chain[length])

@@ -1,7 +1,7 @@
 // What a player is shown of a parcel. These types are all that leaves the server about a firm.
 import json { Json }
 import ./description { Description }
-import ./firm { Firm, PersonId, Tie, ties }
+import ./firm { Firm, Person, PersonId, Tie, ties }
 import ./game { Game }
 import ./parcel { Parcel }
 import ./traffic { Traffic }
@@ -18,8 +18,20 @@ pub data Card is Json {
   former_employer: Text,
 }
 
+spec fn Card.is_of(self, person: Person) -> Bool {
+  @name == person.name
+    and @role == person.role
+    and @team == person.team
+    and @department == person.department
+    and @floor == person.floor
+    and @club == person.club
+    and @former_employer == person.former_employer
+}
+
 pub fn card(firm: Firm, id: PersonId) -> Card {
   require id < firm.people.size
+
+  claim result.id == id and result.is_of(firm.people[id])
 
   person = firm.people[id]
   Card {
@@ -67,12 +79,37 @@ pub fn view_parcel(
   number: Int,
   parcel: Parcel,
 ) -> ParcelView {
-  claim result.holder.id == parcel.holder()
-  claim every other in result.acquaintances { firm.knows(parcel.holder(), other.person.id) }
-  claim result.route.map(stop => stop.person.id) == parcel.route.map(stop => stop.person)
+  claim result.number == number and result.holder == card(firm, parcel.holder())
+  claim (result.status is :delivered) == parcel.is_delivered()
+  claim (result.status is :traveling)
+    == (not parcel.is_delivered() and game.round < game.last_round)
+
+  // What it says of the recipient is this parcel's own.
+  claim result.hints == parcel.description() and result.description == result.hints.sentence()
+  claim result.shortest_handoffs == parcel.shortest_length()
+
+  // While it travels, it offers everyone whom the holder knows, and nobody else.
+  claim result.acquaintances.map(other => other.person.id)
+    == if result.status is :traveling { firm.people[parcel.holder()].knows } else { [] }
+  claim every other in result.acquaintances {
+    other.person == card(firm, other.person.id)
+      and other.hold == traffic.hold(firm, other.person.id)
+  }
+
+  claim if result.status is :traveling {
+    result.addressed_to == parcel.next
+      and result.ready_in_round is some(round)
+      and round == parcel.stop().arrived + parcel.stop().hold + 1
+  }
+
+  claim result.route.size == parcel.route.size and every i, stop in parcel.route {
+    result.route[i].person == card(firm, stop.person) and result.route[i].round == stop.arrived
+  }
+
   claim (result.shortest_chain is not none) == parcel.is_delivered()
   claim if result.shortest_chain is some(chain) {
     parcel.revealed_chain() == some(chain.map(person => person.id))
+      and every person in chain { person == card(firm, person.id) }
   }
 
   status: Status = if parcel.is_delivered() {
