@@ -1,4 +1,4 @@
-import ./sample { corridor, corridor_parcel }
+import ./sample { corridor, corridor_parcel, small_firm }
 
 // A parcel for person 3 in a corridor, which has been handed to each of these people in turn.
 fn parcel_through(people: [PersonId]) -> Parcel {
@@ -46,4 +46,11 @@ test "contacts are kept after a parcel has moved on" {
 
 test "a new parcel uncovers only its holder and their acquaintances" {
   expect contacts(corridor(6), [corridor_parcel(3)]).map(contact => contact.person.id) == [0, 1]
+}
+
+test "a contact's `known_by` doesn't show the order in which that contact met people" {
+  firm = small_firm(6, [(2, 1), (2, 3), (0, 1)])
+  found = contacts(firm, [parcel_through([1, 2])])
+  expect found.map(contact => (contact.person.id, contact.known_by))
+    == [(0, [1]), (1, [0, 2]), (2, [1]), (3, [2])]
 }
