@@ -15,6 +15,7 @@ import ./accounts
 import ./hosting
 import ./playing
 import ./rounds
+import ./secrets
 import ./standings
 import ./state { database, mailroom_role }
 

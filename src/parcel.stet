@@ -64,6 +64,15 @@ pub fn Parcel.revealed_chain(self) -> List<PersonId>? {
   if @is_delivered() { @deal.chain } else { none }
 }
 
+// The two are alike but for what's secret until delivery: who the recipient is, and the chain.
+pub spec fn Parcel.looks_like(self, other: Parcel) -> Bool {
+  @route == other.route
+    and @next == other.next
+    and @deal.description == other.deal.description
+    and @deal.chain.size == other.deal.chain.size
+    and (@deal.chain == other.deal.chain or not (@is_delivered() or other.is_delivered()))
+}
+
 pub type Refusal = already_delivered | not_acquainted
 
 // Chooses who gets the parcel next, in place of any earlier choice. With none, it stays put.

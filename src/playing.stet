@@ -7,11 +7,12 @@ import server/private_rows { Private }
 import server/verbs { Verbs }
 import ./access { Viewer }
 import ./deal { Deal, deal_hand }
-import ./firm { PersonId }
-import ./game { Round }
+import ./firm { Firm, PersonId }
+import ./game { Game, Round }
 import ./parcel { Parcel, Refusal }
 import ./standings { Standing, standings }
 import ./state { database, Parcels, Player, State }
+import ./traffic { Traffic }
 import ./views { Contact, ParcelView, contacts, view_parcel }
 
 pub fn add_routes(edit router: http.Router<Text>) {
@@ -136,13 +137,33 @@ fn readdress(
   database.write(request, caller, (state, tx) => {
     game = error.found(state.games.get(game_id))
     var parcel = access.parcel(state, access.writer_for(tx), game_id, number)
-    if game.is_over() { fail error.conflict("this game is over", code: "game_over") }
-
     firm = state.firm(game_id)
-    parcel.address(firm, to) catch refusal { fail explain(refusal) }
+    view = steer(game, firm, state.traffic_in(game_id), number, edit parcel, to)
     state.parcels.put((game_id, tx.user_id, number), Private(tx.user_id, parcel))
-    http.json_of(200, view_parcel(game, firm, state.traffic_in(game_id), number, parcel))
+    http.json_of(200, view)
   })
+}
+
+// Put any new refusal here, where secrets.stet proves that it gives nothing away.
+pub fn steer(
+  game: Game,
+  firm: Firm,
+  traffic: Traffic,
+  number: Int,
+  edit parcel: Parcel,
+  to: PersonId?,
+) -> ParcelView {
+  // A fair choice is always accepted, and it's the one that's kept.
+  claim succeeds
+    == (game.round < game.last_round
+      and not (old parcel).is_delivered()
+      and if to is some(id) { firm.knows((old parcel).holder(), id) } else { true })
+
+  claim if succeeds { parcel.next == to and parcel.has_stayed(old parcel) }
+
+  if game.is_over() { fail error.conflict("this game is over", code: "game_over") }
+  parcel.address(firm, to) catch refusal { fail explain(refusal) }
+  view_parcel(game, firm, traffic, number, parcel)
 }
 
 fn explain(refusal: Refusal) -> error.Error {

@@ -18,9 +18,16 @@ pub fn Traffic.end_round(edit self, receivers: [PersonId]) {
   if @rounds.size > rounds_remembered { _ = @rounds.remove(0) }
 }
 
+// How many parcels this person was handed in the rounds that are remembered.
+pub spec fn Traffic.lately(self, person: PersonId) -> Int {
+  @rounds.sum(counts => counts.get(person) else 0)
+}
+
 // How long this person would sit on a parcel that reached them in the next round.
 pub fn Traffic.hold(self, firm: Firm, person: PersonId) -> Hold {
   require person < firm.people.size
+
+  claim result == firm.people[person].busyness + min(@lately(person), 3)
 
   recent_parcels = @rounds.sum(counts => counts.get(person) else 0)
   firm.people[person].busyness + min(recent_parcels, max_overuse)

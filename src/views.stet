@@ -172,18 +172,18 @@ pub fn contacts(firm: Firm, parcels: [Parcel]) -> List<Contact> {
   found
 }
 
-spec fn has_held(parcels: [Parcel], person: Int) -> Bool {
+pub spec fn has_held(parcels: [Parcel], person: Int) -> Bool {
   any parcel in parcels {
     any stop in parcel.route { stop.person == person }
   }
 }
 
-spec fn holders_who_know(firm: Firm, parcels: [Parcel], person: Int) -> [Int] {
+pub spec fn holders_who_know(firm: Firm, parcels: [Parcel], person: Int) -> [Int] {
   range_list(0, firm.people.size).filter(id => has_held(parcels, id) and firm.knows(id, person))
 }
 
 // The ids under `below` that these parcels have uncovered, in order.
-spec fn uncovered(firm: Firm, parcels: [Parcel], below: Int) -> [Int] {
+pub spec fn uncovered(firm: Firm, parcels: [Parcel], below: Int) -> [Int] {
   range_list(0, below)
     .filter(id => has_held(parcels, id) or holders_who_know(firm, parcels, id).size > 0)
 }
