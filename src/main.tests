@@ -9,12 +9,41 @@ import server/scenarios {
   stored_rows, wait,
 }
 import ./bot
+import ./firm { PersonId }
+import ./rigged { Plan }
 import ./standings { Standing }
 import ./views { ParcelView }
 
-fn with_server(scene: fn()) {
-  settings = ["MAILROOM_NAME=mailroom", "MAILROOM_PASSWORD=mailroom password"]
-  scenarios.run(main, settings: settings, scene)
+const mailroom_settings = ["MAILROOM_NAME=mailroom", "MAILROOM_PASSWORD=mailroom password"]
+
+fn with_server(scene: fn()) { scenarios.run(main, settings: mailroom_settings, scene) }
+
+// The same server, with the routes of rigged.tests as well.
+fn with_rigged_server(scene: fn()) {
+  scenarios.run(rigged_main, settings: mailroom_settings, scene)
+}
+
+fn rigged_main() -> u8 {
+  serve_rigged() catch _ { return 1 }
+  0
+}
+
+fn serve_rigged() {
+  with saved_state.Store = database.open() {
+    members.add_admin_from_env("MAILROOM_NAME", "MAILROOM_PASSWORD", database, mailroom_role)
+    http.serve(
+      "127.0.0.1",
+      scenarios.port,
+      http.Config { staff_role: mailroom_role },
+      sign_in,
+      http.coded_errors,
+      router => {
+        add_routes(edit router)
+        rigged.add_routes(edit router)
+      },
+      store: database.upkeep(),
+    )
+  }
 }
 
 fn sign_up(name: Str) -> TestClient {
@@ -216,6 +245,48 @@ test "nobody else can tell where Ann means to send a parcel" with scenarios {
     (ann, bo) = (join(game, "ann"), join(game, "bo"))
     to = ann.get("{game}/parcels").int_at("parcels.0.acquaintances.0.person.id")
     _ = worlds.secretly(owner: ann, outsiders: [bo, anonymous()], () => address(ann, game, 1, to))
+  })
+}
+
+// In both worlds, Ann's parcel starts with 0, who knows 1 and 2, and 1 also knows 3. The rest
+// differ, as do her chain and who the clerk on floor 5 is. Bo can tell, since he starts at the far
+// end.
+test "no reply depends on a recipient, a chain or anyone whom Ann hasn't uncovered" with scenarios {
+  set_time_limit(120s)
+  (game, last_round) = (rigged.game_path, each(2, 20))
+
+  // A player who joined now would uncover someone new.
+  except = rigged.routes + ["POST /games/:game_id/players"]
+  two_worlds.run(with_rigged_server, except: except, scene: worlds => {
+    (mailroom, ann, bo) = (log_in("mailroom"), sign_up("ann"), sign_up("bo"))
+    near: List<(PersonId, PersonId)> = [(0, 1), (0, 2), (1, 3)]
+    _ = worlds.secretly_either(
+      owner: bo,
+      outsiders: [ann, mailroom, anonymous()],
+      first: () => {
+        links = near + [(3, 4), (2, 5), (5, 6)]
+        rigged.open_game(mailroom, Plan { floors: [1, 2, 3, 4, 5, 6, 7], links })
+        _ = rigged.deal(ann, [0, 1, 3, 4])
+        rigged.deal(bo, [6, 5, 2, 0])
+      },
+      second: () => {
+        links = near + [(2, 6), (6, 5), (2, 4), (4, 6), (2, 3), (3, 7), (3, 8)]
+        rigged.open_game(mailroom, Plan { floors: [1, 2, 3, 4, 9, 5, 8, 7, 6], links })
+        _ = rigged.deal(ann, [0, 2, 6, 5])
+        rigged.deal(bo, [5, 6, 2, 0])
+      },
+    )
+
+    // Ann tries everyone, and then moves along the first world's chain. Bo moves out of her sight.
+    for to in 0..10 { _ = address(ann, game, 1, to) }
+    for outsider in [ann, mailroom, anonymous()] { _ = outsider.delete("{game}/parcels/1/address") }
+    expect address(ann, game, 1, 1).status() == 200
+    _ = address_to_first(bo, game, 1)
+    for round in 1..=last_round { _ = call_round(mailroom, game, round) }
+
+    expect holders(ann, game) == [1]
+    for to in 0..10 { _ = address(ann, game, 1, to) }
+    expect ann.post("{game}/players", "").text_at("error") == "already_joined"
   })
 }
 
