@@ -203,6 +203,45 @@ test "a holder sits on a parcel for as long as was shown, and longer next time" 
   })
 }
 
+test "rivals share a contact's overuse, but parcels that arrive together don't slow each other"
+    with scenarios {
+  // A round carries parcels in the order of their players' ids, so each player is late in turn.
+  late_place = each(0..3)
+  with_rigged_server(() => {
+    (game, mailroom) = (rigged.game_path, log_in("mailroom"))
+    rigged.open_game(mailroom, Plan { floors: [1, 2, 3, 4], links: [(0, 1), (1, 2), (2, 3)] })
+    var early: List<TestClient> = [sign_up("ann"), sign_up("bo"), sign_up("cy")]
+    for player in early { _ = rigged.deal(player, [0, 1, 2, 3]) }
+    late = early.remove(late_place)
+
+    // Two parcels reach person 1 together, and both may go on at once.
+    for player in early { _ = address(player, game, 1, 1) }
+    _ = call_round(mailroom, game, 1)
+    for player in early {
+      expect address(player, game, 1, 2).int_at("ready_in_round") == 2
+    }
+
+    // The third player has handed them nothing, but is shown a hold of two rounds, and gets it.
+    expect address(late, game, 1, 1).int_at("acquaintances.0.hold") == 2
+    _ = call_round(mailroom, game, 2)
+    for player in early { expect holders(player, game) == [2] }
+    expect address(late, game, 1, 2).int_at("ready_in_round") == 5
+    for round in 3..=5 {
+      expect holders(late, game) == [1]
+      _ = call_round(mailroom, game, round)
+    }
+
+    expect holders(late, game) == [2]
+
+    // Person 1 had two parcels in round 1 and one in round 2, and remembers each for five rounds.
+    for (round, hold) in [(6, 3), (7, 1), (8, 0)] {
+      expect parcels(early[0], game)[0].acquaintances.first_where(it => it.person.id == 1)?.hold
+        == hold
+      _ = call_round(mailroom, game, round)
+    }
+  })
+}
+
 test "entry closes halfway, and play stops after the last round" with scenarios {
   with_server(() => {
     mailroom = log_in("mailroom")

@@ -3,9 +3,10 @@ import server/http
 import server/jobs
 import server/private_rows { Private }
 import server/saved_state { Tx }
-import ./firm { PersonId }
+import ./firm { Firm, PersonId }
 import ./parcel { Parcel }
 import ./state { database, State }
+import ./traffic { Traffic }
 
 pub fn keep_timetables(edit router: http.Router<Text>) {
   router.background(() => {
@@ -15,6 +16,18 @@ pub fn keep_timetables(edit router: http.Router<Text>) {
 
 // Makes a game's next round, for every player at once.
 pub fn make_round(edit state: State, edit tx: Tx, game_id: Str) {
+  // No parcel is missed, and the holds come from the traffic before this round. So parcels that
+  // reach someone together don't slow each other, whichever is carried first.
+  claim old state.games.row(game_id) is some(was)
+    and old state.firms.row(game_id) is some(its_firm)
+    and old state.traffic.row(game_id) is some(earlier_traffic)
+    and state.games.row(game_id)?.round == was.round + 1
+    and every key: (Text, Text, Int) {
+      (earlier, now) = (old state.parcels.row(key), state.parcels.row(key))
+      key.0 != game_id
+        or had_its_turn(earlier, now, key.1, its_firm, earlier_traffic, was.round + 1)
+    }
+
   var game = state.games.get(game_id) else panic("a round is only made for a game that exists")
   game.count_round(tx.now)
   state.games.put(game_id, game)
@@ -33,6 +46,11 @@ pub fn make_round(edit state: State, edit tx: Tx, game_id: Str) {
       identical(state.parcels.row(any_key), before.row(any_key))
         or (any_key.0 == game_id
           and was_handed_on(before.row(any_key), state.parcels.row(any_key), any_key.1, game.round))
+    }
+
+    invariant every i in 0..done {
+      (earlier, now) = (before.row(keys[i]), state.parcels.row(keys[i]))
+      had_its_turn(earlier, now, keys[i].1, firm, traffic, game.round)
     }
 
     (_, player, _) = key
@@ -59,4 +77,25 @@ spec fn was_handed_on(
   was?.read(reader) is some(earlier)
     and now?.read(reader) is some(parcel)
     and parcel.was_handed_on(earlier, round)
+}
+
+// It has moved if it was addressed and its holder was ready, and otherwise it's as it was.
+spec fn had_its_turn(
+  was: Private<Parcel>?,
+  now: Private<Parcel>?,
+  player: Str,
+  firm: Firm,
+  traffic: Traffic,
+  round: Int,
+) -> Bool {
+  reader = private_rows.read_as(player)
+  earlier = was?.read(reader) else return identical(now, was)
+  if earlier.next is some(to) and round > earlier.stop().arrived + earlier.stop().hold {
+    was_handed_on(was, now, player, round)
+      and to < firm.people.size
+      and now?.read(reader) is some(parcel)
+      and parcel.stop().hold == firm.people[to].busyness + min(traffic.lately(to), 3)
+  } else {
+    identical(now, was)
+  }
 }

@@ -12,6 +12,14 @@ pub data Traffic { rounds: List<Map<PersonId, Int>> = [] }
 
 // Call this once a round's handoffs are all made, so that their order makes no difference.
 pub fn Traffic.end_round(edit self, receivers: [PersonId]) {
+  // This round's parcels are counted, and only what's over five rounds old is forgotten.
+  claim @rounds.last() is some(counts)
+    and every person: PersonId { (counts.get(person) else 0) == receivers.count_of(person) }
+
+  claim if old @rounds.size <= 5 {
+    identical(@rounds[..@rounds.size - 1], (old @rounds).last_items(4))
+  }
+
   var counts = Map<PersonId, Int>()
   for person in receivers { counts.increment(person) }
   @rounds.push(counts)
