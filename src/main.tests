@@ -369,6 +369,40 @@ test "a whole game: parcels arrive, reveal their chains and count in the standin
   })
 }
 
+// In a corridor, hands the player's parcel toward its recipient's floor in each of these rounds.
+fn walk_corridor(mailroom: TestClient, player: TestClient, rounds: [Int]) {
+  for round in rounds {
+    parcel = parcels(player, rigged.game_path)[0]
+    step = (parcel.hints.floor - parcel.holder.floor).sign()
+    expect address(player, rigged.game_path, 1, parcel.holder.id + step).status() == 200
+    expect call_round(mailroom, rigged.game_path, round).status() == 201
+  }
+}
+
+test "a late joiner's rounds count from when they joined" with scenarios {
+  with_rigged_server(() => {
+    (game, mailroom) = (rigged.game_path, log_in("mailroom"))
+    rigged.open_game(mailroom, Plan { floors: [1, 2, 3, 4], links: [(0, 1), (1, 2), (2, 3)] })
+    (ann, slow) = (join(game, "ann"), join(game, "slow"))
+    walk_corridor(mailroom, ann, [1, 2, 3])
+    for round in 4..=10 { _ = call_round(mailroom, game, round) }
+
+    late = join(game, "late")
+    expect parcels(late, game)[0].ready_in_round == 11
+    walk_corridor(mailroom, late, [11, 12, 13])
+    expect parcels(late, game)[0].route.map(stop => stop.round) == [10, 11, 12, 13]
+
+    // Rounds that a player lets go by after joining do count.
+    for round in 14..=17 { _ = call_round(mailroom, game, round) }
+    walk_corridor(mailroom, slow, [18, 19, 20])
+    expect json.decode<List<Standing>>(ann.get("{game}/standings").json_at("standings")) == [
+      Standing { rank: 1, name: "ann", delivered: 1, rounds: 3, handoffs: 3 },
+      Standing { rank: 1, name: "late", delivered: 1, rounds: 3, handoffs: 3 },
+      Standing { rank: 3, name: "slow", delivered: 1, rounds: 20, handoffs: 3 },
+    ]
+  })
+}
+
 fn newest_round(player: TestClient) -> Int { player.get("/games").int_at("games.0.round") }
 
 test "rounds come by the timetable until the game is over" with scenarios {

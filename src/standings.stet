@@ -26,6 +26,15 @@ pub fn standings(state: State, game_id: Str) -> List<Standing> {
 
 // Rounds are counted from when the player joined, so joining late costs only time to play.
 fn Score.add(edit self, parcel: Parcel) {
+  // A parcel that's still on its way shows in nobody's standings.
+  claim if parcel.is_delivered() {
+    @delivered == old @delivered + 1
+      and @rounds == old @rounds + parcel.stop().arrived - parcel.route[0].arrived
+      and @handoffs == old @handoffs + parcel.route.size - 1
+  } else {
+    self == old self
+  }
+
   if not parcel.is_delivered() { return }
   @delivered += 1
   @rounds += parcel.stop().arrived - parcel.route[0].arrived
