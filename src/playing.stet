@@ -60,6 +60,7 @@ fn join(caller: SignedIn<Text>, request: Request, game_id: Str) -> Response {
 
 fn add_parcels(edit parcels: Parcels, game_id: Str, player: Str, hand: [Deal], round: Round) {
   claim only_adds(old parcels, parcels, game_id, player, hand, round)
+  claim every number in 1..=hand.size { parcels.row((game_id, player, number)) is not none }
 
   for at, deal in hand {
     invariant only_adds(old parcels, parcels, game_id, player, hand, round)

@@ -65,6 +65,10 @@ pub fn State.remove_member(edit self, edit tx: Tx, _member_id: Str) {
   // A new table won't compile until it's listed here.
   State { games: _, firms: _, traffic: _, players: _, parcels: _ } = self
   for game_id in @games.all().keys() {
+    invariant every key: (Text, Text) {
+      @players.row(key) is none or (old @players).row(key) is not none
+    }
+
     @players.remove((game_id, tx.user_id))
     _ = @parcels.remove_range(:under((game_id, tx.user_id)))
   }
@@ -104,6 +108,19 @@ pub State is saved_state.Stored {
 
     kept_firms_fixed = tx.keeps_rule("a game's firm never changes", are_firms_fixed)
     proved require kept_firms_fixed
+
+    have_whole_hands = players.all_changes(before.players, ((id, member), was, player) => {
+      if was is not none or player is none { return true }
+      game = games.get(id) else return false
+      for number in 1..=game.chain_lengths.size {
+        if not parcels.has((id, member, number)) { return false }
+      }
+
+      true
+    })
+
+    kept_whole_hands = tx.keeps_rule("a new player gets a parcel of each length", have_whole_hands)
+    proved require kept_whole_hands
 
     // The rest are about what's inside a parcel. A stored one is read as its owner.
     are_owned = parcels.all_changes(before.parcels, ((_, player, _), _, stored) => {

@@ -36,13 +36,36 @@ test "there are at most 100 games" {
     == "There are too many games."
 }
 
-fn add_player(edit state: State, member: Str) {
+// Adds a player, with a parcel for each of these lengths.
+fn add_player(edit state: State, member: Str, lengths: [Size] = [3, 4]) {
   state.players.insert(("g", member), Player { name: member })
+  for at, length in lengths {
+    state.parcels.insert(("g", member, at + 1), Private(member, corridor_parcel(length)))
+  }
+}
+
+// A game in a corridor of six people, with chains of 3 and 4 handoffs.
+fn new_game() -> State {
+  var state = State {}
+  add_game(edit state, "g")
+  state.firms.insert("g", Frozen.of(corridor(6)))
+  state
+}
+
+test "a new player gets a parcel of each length" {
+  rule = "a new player gets a parcel of each length"
+  expect broken_rule(new_game(), "ann", state => add_player(edit state, "ann")) is none
+  expect broken_rule(new_game(), "ann", state => add_player(edit state, "ann", [3])) == rule
+  expect broken_rule(new_game(), "ann", state => add_player(edit state, "ann", [])) == rule
+  expect broken_rule(new_game(), "ann", state => add_player(edit state, "ann", [3, 3]))
+    == dealing_rule
+  expect broken_rule(new_game(), "ann", state => add_player(edit state, "ann", [3, 4, 3]))
+    == dealing_rule
+  expect broken_rule(new_game(), "bo", state => add_player(edit state, "ann")) == dealing_rule
 }
 
 test "a game has at most 500 players" {
-  var before = State {}
-  add_game(edit before, "g")
+  var before = new_game()
   for i in 0..499 { add_player(edit before, "{i}") }
   expect broken_rule(before, "ann", state => add_player(edit state, "ann")) is none
 
@@ -50,11 +73,9 @@ test "a game has at most 500 players" {
   expect broken_rule(before, "bo", state => add_player(edit state, "bo")) == "This game is full."
 }
 
-// A game in a corridor of six people, in which Ann's parcel is with person 0 and addressed to 1.
+// That game, in which Ann's parcel is with person 0 and addressed to 1.
 fn game_under_way() -> State {
-  var state = State {}, parcel = corridor_parcel(3)
-  add_game(edit state, "g")
-  state.firms.insert("g", Frozen.of(corridor(6)))
+  var state = new_game(), parcel = corridor_parcel(3)
   parcel.address(corridor(6), 1)
   put_parcel(edit state, "ann", parcel)
   state
