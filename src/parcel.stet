@@ -117,7 +117,7 @@ pub fn Parcel.carry(edit self, firm: Firm, traffic: Traffic, round: Round) -> Bo
 // ## Checks for the store's rules
 
 pub fn Parcel.is_well_addressed(self, firm: Firm) -> Bool {
-  if @next is some(to) { firm.are_acquainted(@holder(), to) } else { true }
+  if @next is some(to) { not @is_delivered() and firm.are_acquainted(@holder(), to) } else { true }
 }
 
 // It was fairly dealt in this round, and its first holder is ready to pass it on.

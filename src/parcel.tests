@@ -49,3 +49,25 @@ test "delivery reveals the chain, and ends the journey" {
   expect parcel.revealed_chain() == some([0, 1, 2, 3]) and parcel.handoffs() == 5
   expect parcel.address(corridor(5), 4) fails :already_delivered
 }
+
+// Only this module could make the next two parcels, so state.tests can't try the rules on them.
+test "the store's check refuses a handoff while the holder is sitting on the parcel" {
+  sitting = Stop { person: 1, arrived: 1, hold: 2 }
+  before = Parcel { ..corridor_parcel(3), route: [sitting], next: 2 }
+  for round in 1..=5 {
+    moved = Parcel {
+      ..before,
+      route: [sitting, Stop { person: 2, arrived: round, hold: 0 }],
+      next: none,
+    }
+
+    expect moved.was_handed_on(before, round) == (round >= 4)
+    expect not moved.was_handed_on(before, round + 1)
+  }
+}
+
+test "the store's check refuses an address on a parcel that has arrived" {
+  arrived = Parcel { ..corridor_parcel(3), route: [Stop { person: 3, arrived: 3, hold: 0 }] }
+  expect arrived.is_well_addressed(corridor(5))
+  expect not Parcel { ..arrived, next: 4 }.is_well_addressed(corridor(5))
+}

@@ -148,8 +148,10 @@ pub State is saved_state.Stored {
       parcel.next is none or (firms.get(id) is some(firm) and parcel.is_well_addressed(firm))
     })
 
-    kept_well_addressed =
-      tx.keeps_rule("a parcel is only addressed to an acquaintance", are_well_addressed)
+    kept_well_addressed = tx.keeps_rule(
+      "a parcel is only addressed to an acquaintance, until it arrives",
+      are_well_addressed,
+    )
     proved require kept_well_addressed
 
     move_in_turn = parcels.all_changes(before.parcels, ((id, player, _), was, stored) => {

@@ -147,7 +147,7 @@ test "a parcel is only addressed to an acquaintance" {
   var parcel = corridor_parcel(3)
   parcel.address(small_firm(6, [(0, 3)]), 3)
   expect broken_rule(game_under_way(), "ann", state => put_parcel(edit state, "ann", parcel))
-    == "a parcel is only addressed to an acquaintance"
+    == "a parcel is only addressed to an acquaintance, until it arrives"
 }
 
 const steering_rule = "only its player steers a parcel, and only a round moves it"
@@ -184,4 +184,17 @@ test "a parcel only moves in a round, by one handoff, to where it was addressed"
   expect rule_broken_by_moving([1], 0) == steering_rule
   expect rule_broken_by_moving([2], 1) == steering_rule
   expect rule_broken_by_moving([1, 2], each(1, 2)) == steering_rule
+}
+
+test "a parcel's recipient and chain never change" {
+  var swapped = corridor_parcel(4)
+  expect broken_rule(game_under_way(), "ann", state => put_parcel(edit state, "ann", swapped))
+    == steering_rule
+
+  swapped.address(corridor(6), 1)
+  expect swapped.carry(corridor(6), Traffic {}, 1)
+  expect broken_rule(game_under_way(), "", state => {
+    put_parcel(edit state, "ann", swapped)
+    _ = state.games.update("g", game => { game.round = 1 })
+  }) == steering_rule
 }
