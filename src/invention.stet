@@ -20,7 +20,16 @@ const wing_size = team_size * teams_per_wing
 const floor_size = wing_size * wings_per_floor
 pub const headcount = floor_size * floor_count
 
+spec fn are_mutual(people: [Person]) -> Bool {
+  every id in 0..people.size {
+    every other in people[id].knows { other < people.size and people[other].knows.has(id) }
+  }
+}
+
 pub fn invent_firm(edit rng: Rng) -> Firm {
+  // So a parcel can always go back the way it came, and no wrong turn makes it undeliverable.
+  claim are_mutual(result.people)
+
   // Seats are numbered team by team, from the ground up. They're given out at random, so that an
   // id gives nothing away.
   var occupants: List<PersonId> = List.filled_by(headcount, id => id)
@@ -41,6 +50,8 @@ pub fn invent_firm(edit rng: Rng) -> Firm {
 
 // Returns the people in order of their ids. None of them knows anyone yet.
 fn hire(edit rng: Rng, occupants: [PersonId]) -> List<Person> {
+  claim every person in result { person.knows.is_empty() }
+
   var seats = List.filled(headcount, 0), departments = copy words.departments
   for seat, id in occupants { seats[id] = seat }
   rng.shuffle(edit departments)
@@ -80,6 +91,8 @@ fn pick_busyness(edit rng: Rng) -> Busyness {
 }
 
 fn introduce(edit people: List<Person>, a: PersonId, b: PersonId) {
+  claim if are_mutual(old people) { are_mutual(people) }
+
   if a == b { return }
   people[a].knows.push_unique(b)
   people[b].knows.push_unique(a)
