@@ -458,6 +458,40 @@ test "when two clerks call a round as a player changes their mind, it's made onc
   })
 }
 
+test "rivals who address and join during a round are each wholly before it or after"
+    with scenarios {
+  set_time_limit(120s)
+  with_rigged_server(() => {
+    (game, mailroom) = (rigged.game_path, log_in("mailroom"))
+    rigged.open_game(mailroom, Plan { floors: [1, 2, 3, 4], links: [(0, 1), (1, 2), (2, 3)] })
+    (ann, bo, cy) = (sign_up("ann"), sign_up("bo"), sign_up("cy"))
+    for player in [ann, bo] { _ = rigged.deal(player, [0, 1, 2, 3]) }
+    (anns, bos, joined, round) = simulate(
+      only: [],
+      () => tasks.all(
+        () => address(ann, game, 1, 1),
+        () => address(bo, game, 1, 1),
+        () => cy.post("{game}/players", ""),
+        () => call_round(mailroom, game, 1),
+      ),
+    )
+
+    expect [anns, bos, joined, round].map(reply => reply.status()) == [200, 200, 201, 201]
+    expect parcels(cy, game)[0].route.map(stop => stop.round) == [joined.int_at("round")]
+
+    // A parcel that caught the round isn't held, and slows one that missed it.
+    views = [parcels(ann, game)[0], parcels(bo, game)[0]]
+    for view in views {
+      if view.holder.id == 1 {
+        expect view.addressed_to is none and view.ready_in_round == 2
+      } else {
+        expect view.addressed_to == 1
+        expect view.acquaintances[0].hold == views.count(other => other.holder.id == 1)
+      }
+    }
+  })
+}
+
 test "a player who joins twice at once gets one hand" with scenarios {
   set_time_limit(120s)
   with_server(() => {
