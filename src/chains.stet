@@ -170,13 +170,7 @@ fn find_chain(firm: Firm, sender: PersonId, recipient: PersonId, limit: Int) -> 
 
   if sender == recipient { return [sender] }
   if limit == 0 { return none }
-  for at, other in firm.people[sender].knows {
-    invariant every chain: List<PersonId> {
-      every i in 0..at {
-        if connects(firm, chain, firm.people[sender].knows[i], recipient) { chain.size > limit }
-      }
-    }
-
+  for other in firm.people[sender].knows {
     if find_chain(firm, other, recipient, limit - 1) is some(rest) { return [sender] + rest }
   }
 

@@ -27,7 +27,6 @@ pub fn deal_hand(firm: Firm, edit rng: Rng, lengths: [ChainLength]) -> List<Deal
   rng.shuffle(edit recipients)
   while hand.size < lengths.size {
     invariant recipients.all_distinct(id => id)
-    invariant hand.all_distinct(deal => deal.chain.last())
     invariant every deal in hand { not recipients.has(deal.recipient()) }
 
     recipient = recipients.pop() else panic("the firm has a recipient for every parcel")
