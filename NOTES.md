@@ -19,6 +19,8 @@
 5. My rivals' parcels have shortest chains just as long as mine, and the chain that I'm shown on
    delivery really is a shortest one.
 6. I see only the people whom my own parcels have uncovered. Nobody else sees or steers my parcels.
+7. Until my parcel is delivered, no reply or refusal tells me more about its recipient or its chain
+   than the description and the chain's length.
 
 ## Other rules
 - A parcel's first holder never sits on it, so rivals start alike.
@@ -32,5 +34,6 @@
 - Rounds that were missed while the server was down are put off: one is made when it's back.
 - The timetable doesn't pause for nights or weekends.
 - Addressing a parcel to a stranger gets the same refusal as to someone who doesn't exist.
+- Contacts, and the holders who know each, are listed by id.
 - Anyone who's signed in sees every game's standings. The mailroom can't see players' parcels.
 - There are at most 100 games, each with at most 500 players. Past either, the request gets 409.

@@ -68,25 +68,43 @@ A refusal is `{error, message}`. The game's own are 409s: `already_joined`, `ent
 
 ## What's proved, and what's only tested
 
-**Proved:**
-- Each parcel that's dealt has a real chain to its recipient, of the length that was asked for, and
-  no chain is shorter. Its description fits the recipient and nobody else.
-- No route or timetable can change a game's firm or chain lengths, address a parcel to someone whom
-  its holder doesn't know, or address another player's parcel.
-- A parcel only moves in a mail round, by one handoff, to the person it was addressed to, and once
-  its hold has run out. A parcel that's carried when it's addressed and ready does move.
-- In a parcel's view, the holder and the route are its own, the acquaintances are the holder's, and
-  the shortest chain is there exactly when it has been delivered. The contacts are only people who
-  have held the parcels in question, or know someone who has.
+**Proved, for every route and the timetable:**
+- A new player gets one parcel for each of the game's chain lengths, starting in its current round.
+  Each is saved with a real chain of that length to its recipient, and no chain is shorter. Its
+  description fits the recipient and nobody else. So rivals' shortest chains are equally long.
+- A game's firm and chain lengths never change, and nor do a parcel's recipient, chain and hints.
+- A parcel is only addressed by its own player, to someone whom its holder knows, until it arrives.
+- It only moves in a mail round, by one handoff, to the person it was addressed to, and once its
+  hold has run out.
 - Only the code that serves a parcel's own player, mail rounds, the store's rules and the standings
   can look inside a stored parcel.
 
-The proofs take the store and sign-in libraries on trust, and don't rule out a panic.
+**Proved, of the functions that the routes call:**
+- Acquaintance is mutual in an invented firm, and a hand is dealt to different recipients.
+- While a game lasts and a parcel hasn't arrived, addressing it to any acquaintance is accepted.
+- A round moves every parcel that's addressed and ready. Its new hold is the receiver's busyness
+  plus up to 3 for the traffic recorded before that round, so parcels that arrive together don't
+  slow each other. That a round records all of its handoffs as traffic is only tested.
+- A parcel's view has its own holder, route, hints and `shortest_handoffs`, and a sentence that
+  contains each hint. While it travels, it offers all of the holder's acquaintances and nobody else.
+  The shortest chain is there exactly when it has been delivered.
+- The contacts are exactly the parcels' holders, past and present, and the people whom they know.
+- A parcel's view, and the reply or refusal on addressing it, are the same whoever its recipient is
+  and whatever its chain is, given its hints and length, until it's delivered. They depend on nobody
+  but its route, its holder's acquaintances and a revealed chain. Apart from the firm's size, the
+  contacts depend on nothing about anyone who isn't listed, nor on whom a contact knows unless
+  they've held a parcel. See src/secrets.stet.
+- A parcel adds nothing to a score until it's delivered, and then adds the rounds since its deal.
 
-**Checked on every change:** a parcel that's saved for a new player has a real chain of its game's
-length and a description that fits one person, so rivals' chains match. Only the mailroom opens or
-removes a game.
+That each handler passes these functions the right game and parcels, and sends their answer and
+nothing more, is only tested. The proofs take the store and sign-in libraries on trust. They don't
+rule out a panic, or say anything of how long a reply takes.
 
-**Only tested:** that dealing always finds a parcel; that acquaintance is mutual and the hints can
-be steered by; how long holds are; that a round carries every parcel; the timetable; the standings;
-that the replies show nothing more; and what survives races, crashes and a failing disk.
+**Checked on every change:** only the mailroom opens or removes a game, and there are at most 100
+games of 500 players.
+
+**Only tested:** that dealing always finds a parcel, and that nobody is dealt twice; that the hints
+can be steered by; an acquaintance's `shares`; the timetable; the standings' totals and order; and
+what survives races, crashes and a failing disk. For the secrets, a test plays one scene in two
+small firms that differ only in what a player hasn't uncovered, and compares the replies of every
+route but joining a game.
