@@ -519,6 +519,23 @@ test "whatever fails, a round is made for everyone or for nobody" with scenarios
   })
 }
 
+test "a player's requests store nothing but their parcels, whatever idempotency keys they send"
+    with scenarios {
+  with_server(() => {
+    (game, ann) = (open_game(log_in("mailroom")), sign_up("ann"))
+    rows = stored_rows().size + 4  // the player and three parcels
+    dealt = ann.with_header("idempotency-key", "join").post("{game}/players", "")
+    to = dealt.int_at("parcels.0.acquaintances.0.person.id")
+    for i in 0..10 {
+      expect address(ann.with_header("idempotency-key", "set {i}"), game, 1, to).status() == 200
+      cleared = ann.with_header("idempotency-key", "clear {i}").delete("{game}/parcels/1/address")
+      expect cleared.status() == 200
+    }
+
+    expect stored_rows().size == rows
+  })
+}
+
 test "logging out ends a player's access to their parcels" with scenarios {
   with_server(() => {
     (game, ann) = (open_game(log_in("mailroom")), sign_up("ann"))
