@@ -1,11 +1,12 @@
 // Who may see and steer which parcels. Handlers look inside a stored parcel only through these
 // functions.
 import error
-import server/http
+import server/http { Request, Response }
 import server/private_rows { Private, Reader }
+import server/rules
 import server/saved_state { Tx }
 import ./parcel { Parcel }
-import ./state { State }
+import ./state { database, State }
 
 // Who is asking.
 pub check Viewer { reader: Reader }
@@ -21,6 +22,16 @@ pub fn writer_for(tx: Tx) -> Viewer {
   claim result.reader.owner == tx.user_id
 
   Viewer { reader: private_rows.read_as(tx.user_id) }
+}
+
+// Makes a player's change. It ignores any idempotency key, since the store would keep each reply
+// for a day, and anyone could fill its memory that way. So the change has to be safe to repeat.
+pub inline fn write(
+  request: Request,
+  caller: http.SignedIn<Text>,
+  change: saved_state.Edit<State, Response>,
+) -> Response {
+  database.write(request, rules.caller(caller).ignore_idempotency_key(), change)
 }
 
 // The viewer's parcels in this game, in order of their numbers. It fails with 404 unless they've

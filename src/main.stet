@@ -29,6 +29,14 @@ claim never uses private_rows.read_as except [
   state.State.rules,
 ]
 
+// Only the mailroom can have the store keep a reply under an idempotency key.
+claim never uses saved_state.Database.write except [
+  access.write,
+  hosting.call_round,
+  hosting.open_game,
+  hosting.remove_game,
+]
+
 fn add_routes(edit router: http.Router<Text>) {
   accounts.add_routes(edit router)
   hosting.add_routes(edit router)
