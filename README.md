@@ -66,6 +66,9 @@ Bodies are JSON. All but the first need `Authorization: Bearer TOKEN`.
 A refusal is `{error, message}`. The game's own are 409s: `already_joined`, `entry_closed`,
 `not_acquainted`, `already_delivered`, `wrong_round` and `game_over`. `GET /healthz` is for monitors.
 
+The mailroom's writes can be retried under an `idempotency-key` header. A player's ignore it: a
+repeated address is applied again, and a repeated join gets `already_joined`.
+
 ## What's proved, and what's only tested
 
 **Proved, for every route and the timetable:**

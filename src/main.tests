@@ -536,6 +536,13 @@ test "a player's requests store nothing but their parcels, whatever idempotency 
   })
 }
 
+test "the mailroom's retry under an idempotency key doesn't open a second game" with scenarios {
+  with_server(() => {
+    mailroom = log_in("mailroom").with_header("idempotency-key", "spring")
+    expect open_game(mailroom) == open_game(mailroom) and stored_rows("games").size == 1
+  })
+}
+
 test "logging out ends a player's access to their parcels" with scenarios {
   with_server(() => {
     (game, ann) = (open_game(log_in("mailroom")), sign_up("ann"))

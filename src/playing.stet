@@ -38,7 +38,7 @@ fn view_hand(state: State, viewer: Viewer, game_id: Str) -> Hand {
 }
 
 fn join(caller: SignedIn<Text>, request: Request, game_id: Str) -> Response {
-  database.write(request, caller, (state, tx) => {
+  access.write(request, caller, (state, tx) => {
     game = error.found(state.games.get(game_id))
     if state.players.has((game_id, tx.user_id)) {
       fail error.conflict("you've already joined this game", code: "already_joined")
@@ -135,7 +135,7 @@ fn readdress(
   number: Int,
   to: PersonId?,
 ) -> Response {
-  database.write(request, caller, (state, tx) => {
+  access.write(request, caller, (state, tx) => {
     game = error.found(state.games.get(game_id))
     var parcel = access.parcel(state, access.writer_for(tx), game_id, number)
     firm = state.firm(game_id)
