@@ -433,6 +433,21 @@ test "an outage doesn't use up a game's rounds" with scenarios {
   })
 }
 
+test "after the clock has been a week fast, calling a round restarts the timetable" with scenarios {
+  with_server(() => {
+    mailroom = log_in("mailroom")
+    game = open_game(mailroom)
+    move_clock(day * 7)
+    wait(10m)
+    move_clock(day * -7)
+    expect newest_round(mailroom) == 1
+
+    expect call_round(mailroom, game, 2).text_at("next_round_at").starts_with("2027-03-01T10:00")
+    wait(1h)
+    expect newest_round(mailroom) == 3
+  })
+}
+
 test "when two clerks call a round as a player changes their mind, it's made once" with scenarios {
   set_time_limit(120s)
   with_server(() => {
