@@ -51,6 +51,14 @@ pub fn Game.count_round(edit self, now: Moment) {
 
   claim @round == old @round + 1 and @chain_lengths == old @chain_lengths
 
+  // Whatever time was saved, players are neither rushed nor kept waiting, and the timetable doesn't
+  // drift. A Moment stops at about 18,000 years from 1970, so this keeps clear of that.
+  spec interval = (old @round_seconds) * 1_000_000
+  claim if (now - Moment.epoch()).abs() <= 24h * 365 * 10_000 {
+    interval / 2 <= (@next_round_at - now).micros() < interval * 3 / 2
+      and (@next_round_at - old @next_round_at).micros() % interval == 0
+  }
+
   @round += 1
   length = Duration.from_seconds(@round_seconds)
   shortfall = now + length / 2 - @next_round_at
