@@ -32,6 +32,7 @@
 - A round that the mailroom calls counts as one of the game's rounds. The next is then at the first
   time on the timetable that's at least half an interval away.
 - Rounds that were missed while the server was down are put off: one is made when it's back.
+- If the machine's clock is set back, the next round keeps its date, unless the mailroom calls it.
 - The timetable doesn't pause for nights or weekends.
 - Addressing a parcel to a stranger gets the same refusal as to someone who doesn't exist.
 - Contacts, and the holders who know each, are listed by id.

@@ -88,6 +88,8 @@ repeated address is applied again, and a repeated join gets `already_joined`.
 - A round moves every parcel that's addressed and ready. Its new hold is the receiver's busyness
   plus up to 3 for the traffic recorded before that round, so parcels that arrive together don't
   slow each other. That a round records all of its handoffs as traffic is only tested.
+- After a round, the next is set for a time on the timetable that's at least half an interval away,
+  and less than one and a half. That it's made at that time is only tested.
 - A parcel's view has its own holder, route, hints and `shortest_handoffs`, and a sentence that
   contains each hint. While it travels, it offers all of the holder's acquaintances and nobody else.
   The shortest chain is there exactly when it has been delivered.
@@ -107,7 +109,7 @@ rule out a panic, or say anything of how long a reply takes.
 games of 500 players.
 
 **Only tested:** that dealing always finds a parcel, and that nobody is dealt twice; that the hints
-can be steered by; an acquaintance's `shares`; the timetable; the standings' totals and order; and
+can be steered by; an acquaintance's `shares`; the standings' totals and order; and
 what survives races, crashes and a failing disk. For the secrets, a test plays one scene in two
 small firms that differ only in what a player hasn't uncovered, and compares the replies of every
 route but joining a game.

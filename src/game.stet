@@ -45,7 +45,8 @@ pub fn Game.takes_players(self) -> Bool { @round <= @last_round / 2 }
 
 // Moves on by one round, and sets the time of the next. That's the first time on the game's
 // timetable that leaves players at least half of the usual time to choose. So rounds that were
-// missed while the server was down are put off, and not made all at once.
+// missed while the server was down are put off, and not made all at once, and a time that was set
+// by a fast clock is brought back.
 pub fn Game.count_round(edit self, now: Moment) {
   require not @is_over()
 
@@ -62,7 +63,5 @@ pub fn Game.count_round(edit self, now: Moment) {
   @round += 1
   length = Duration.from_seconds(@round_seconds)
   shortfall = now + length / 2 - @next_round_at
-  if shortfall > 0s {
-    @next_round_at += length * shortfall.micros().ceil_div(length.micros())
-  }
+  @next_round_at += length * shortfall.micros().ceil_div(length.micros())
 }
