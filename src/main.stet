@@ -29,6 +29,9 @@ claim never uses private_rows.read_as except [
   state.State.rules,
 ]
 
+// That's the only way in, since an index could copy out anyone's parcel.
+claim never uses private_rows.Private.read_for_index
+
 // Only the mailroom can have the store keep a reply under an idempotency key.
 claim never uses saved_state.Database.write except [
   access.write,
