@@ -79,6 +79,7 @@ repeated address is applied again, and a repeated join gets `already_joined`.
 - A parcel is only addressed by its own player, to someone whom its holder knows, until it arrives.
 - It only moves in a mail round, by one handoff, to the person it was addressed to, and once its
   hold has run out.
+- A game's rounds are made one at a time, in order, and only a round changes who counts as overused.
 - Only the code that serves a parcel's own player, mail rounds, the store's rules and the standings
   can look inside a stored parcel.
 
@@ -105,8 +106,8 @@ That each handler passes these functions the right game and parcels, and sends t
 nothing more, is only tested. The proofs take the store and sign-in libraries on trust. They don't
 rule out a panic, or say anything of how long a reply takes.
 
-**Checked on every change:** only the mailroom opens or removes a game, and there are at most 100
-games of 500 players.
+**Checked on every change:** only the mailroom opens or removes a game, or makes a round before it's
+due, and there are at most 100 games of 500 players.
 
 **Only tested:** that dealing always finds a parcel, and that nobody is dealt twice; that the hints
 can be steered by; an acquaintance's `shares`; the standings' totals and order; and

@@ -79,7 +79,7 @@ pub State is saved_state.Stored {
 
   fn rules(before: State, after: State, edit tx: Tx) {
     // A new table won't compile until it's listed here.
-    State { games, firms, traffic: _, players, parcels } = after
+    State { games, firms, traffic, players, parcels } = after
 
     is_hosted = games.all_changes(before.games, (id, _, _) => {
       before.games.has(id) == games.has(id) or tx.role >= mailroom_role
@@ -167,5 +167,27 @@ pub State is saved_state.Stored {
     kept_in_turn =
       tx.keeps_rule("only its player steers a parcel, and only a round moves it", move_in_turn)
     proved require kept_in_turn
+
+    // That rule takes any change that counts a round for a mail round, so these say which may.
+    count_up = games.all_changes(before.games, (_, was, game) => {
+      (earlier, later) = (was?.round else return true, game?.round else return true)
+      later == earlier or later == earlier + 1
+    })
+
+    kept_counting_up = tx.keeps_rule("a game's rounds are made one at a time, in order", count_up)
+    proved require kept_counting_up
+
+    is_due = games.all_old_rows(before.games, game => game.next_round_at <= tx.now)
+    tx.guard_rule(
+      "only the mailroom changes a game before its next round is due",
+      is_due or tx.role >= mailroom_role,
+    )
+
+    follows_rounds = traffic.all_changes(before.traffic, (id, _, _) => {
+      before.games.get(id)?.round != games.get(id)?.round
+    })
+
+    kept_traffic = tx.keeps_rule("a game's traffic only changes in a round", follows_rounds)
+    proved require kept_traffic
   }
 }

@@ -6,12 +6,18 @@ import ./sample { corridor, corridor_parcel, small_firm }
 
 // Returns the rule that this user would break by making this edit.
 fn broken_rule(before: State, user_id: Str, make_edit: fn(edit State)) -> Text? {
+  broken_rule_at(Moment.epoch(), before, user_id, make_edit)
+}
+
+fn broken_rule_at(now: Moment, before: State, user_id: Str, make_edit: fn(edit State)) -> Text? {
   role = if user_id == "mailroom" { mailroom_role } else { 0 }
-  var after = copy before, tx = saved_state.fake_tx(user_id, Moment.epoch(), role)
+  var after = copy before, tx = saved_state.fake_tx(user_id, now, role)
   make_edit(edit after)
   saved_state.run_rules(before, after, edit tx)
   tx.broken_rule.map(rule => "{rule.text()}")
 }
+
+const first_round_at = Moment.epoch() + 60s
 
 fn add_game(edit state: State, id: Str) {
   state.games.insert(id, Game("Spring post", 2, 20, 60, Moment.epoch()))
@@ -173,7 +179,7 @@ fn rule_broken_by_moving(through: [Size], round: Int) -> Text? {
     expect parcel.carry(corridor(6), Traffic {}, at + 1)
   }
 
-  broken_rule(game_under_way(), "", state => {
+  broken_rule_at(first_round_at, game_under_way(), "", state => {
     put_parcel(edit state, "ann", parcel)
     _ = state.games.update("g", game => { game.round = round })
   })
@@ -197,4 +203,42 @@ test "a parcel's recipient and chain never change" {
     put_parcel(edit state, "ann", swapped)
     _ = state.games.update("g", game => { game.round = 1 })
   }) == steering_rule
+}
+
+fn set_round(edit state: State, round: Int) {
+  _ = state.games.update("g", game => { game.round = round })
+}
+
+test "a game's rounds are made one at a time, in order" {
+  var before = new_game()
+  set_round(edit before, 7)
+  expect broken_rule(before, "mailroom", state => set_round(edit state, 8)) is none
+
+  round = each(0, 6, 9)
+  expect broken_rule(before, "mailroom", state => set_round(edit state, round))
+    == "a game's rounds are made one at a time, in order"
+}
+
+test "only the mailroom changes a game before its next round is due" {
+  rule = "only the mailroom changes a game before its next round is due"
+  (before, user, early) = (new_game(), each("", "ann"), first_round_at - 1ms)
+  expect broken_rule_at(first_round_at, before, "", state => set_round(edit state, 1)) is none
+  expect broken_rule_at(early, before, "mailroom", state => set_round(edit state, 1)) is none
+  expect broken_rule_at(early, before, user, state => set_round(edit state, 1)) == rule
+  expect broken_rule_at(early, before, user, state => {
+    _ = state.games.update("g", game => { game.next_round_at = early })
+  }) == rule
+}
+
+test "a game's traffic only changes in a round" {
+  var before = new_game(), traffic = Traffic {}
+  before.traffic.insert("g", traffic)
+  traffic.end_round([1])
+  expect broken_rule(before, each("ann", "mailroom"), state => state.traffic.put("g", traffic))
+    == "a game's traffic only changes in a round"
+
+  expect broken_rule(before, "mailroom", state => {
+    state.traffic.put("g", traffic)
+    set_round(edit state, 1)
+  }) is none
 }
