@@ -76,6 +76,7 @@ repeated address is applied again, and a repeated join gets `already_joined`.
   Each is saved with a real chain of that length to its recipient, and no chain is shorter. Its
   description fits the recipient and nobody else. So rivals' shortest chains are equally long.
 - A game's firm and chain lengths never change, and nor do a parcel's recipient, chain and hints.
+  A parcel is only removed along with its player.
 - A parcel is only addressed by its own player, to someone whom its holder knows, until it arrives.
 - It only moves in a mail round, by one handoff, to the person it was addressed to, and once its
   hold has run out.

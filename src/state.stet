@@ -122,7 +122,15 @@ pub State is saved_state.Stored {
     kept_whole_hands = tx.keeps_rule("a new player gets a parcel of each length", have_whole_hands)
     proved require kept_whole_hands
 
-    // The rest are about what's inside a parcel. A stored one is read as its owner.
+    // Otherwise a hard parcel could be thrown away, and another dealt under its number.
+    hands_stay_whole = parcels.all_changes(before.parcels, ((id, member, _), _, stored) => {
+      stored is not none or not players.has((id, member))
+    })
+
+    kept_hands = tx.keeps_rule("a parcel is only removed with its player", hands_stay_whole)
+    proved require kept_hands
+
+    // The next few are about what's inside a parcel. A stored one is read as its owner.
     are_owned = parcels.all_changes(before.parcels, ((_, player, _), _, stored) => {
       stored is none or stored?.owner == player
     })

@@ -70,6 +70,18 @@ test "a new player gets a parcel of each length" {
   expect broken_rule(new_game(), "bo", state => add_player(edit state, "ann")) == dealing_rule
 }
 
+test "a parcel is only removed with its player" {
+  var before = new_game()
+  add_player(edit before, "ann")
+  expect broken_rule(before, "ann", state => state.parcels.remove(("g", "ann", 2)))
+    == "a parcel is only removed with its player"
+
+  expect broken_rule(before, "ann", state => {
+    state.players.remove(("g", "ann"))
+    _ = state.parcels.remove_range(:under(("g", "ann")))
+  }) is none
+}
+
 test "a game has at most 500 players" {
   var before = new_game()
   for i in 0..499 { add_player(edit before, "{i}") }
