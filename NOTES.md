@@ -1,15 +1,24 @@
 # Notes
 
 ## Open questions about the spec
+- **Who may play?** Anyone who can reach the server may sign up, 600 times an hour from one address,
+  and the rules below hold for an account, not for a person. So one person can map the firm with
+  throwaway accounts, which vanish from the standings once deleted, or take all of a game's seats,
+  and the mailroom can't remove them. The alternative is one account for each employee, by
+  invitation or the company's sign-in. Nothing would stop colleagues from comparing notes.
 - **"One handoff happens at each mail round": for each parcel, or for each player?** It's taken as
   one for each parcel, so all of a player's parcels can move in the same round.
 - **Overused by whom?** By all the players of a game together, so a popular contact slows everyone
-  down. A player can therefore tell that a contact whom they can see has had parcels lately, but not
-  whose they were or where they went.
+  down. A player can therefore tell when a contact whom they can see is handed a parcel, and in a
+  quiet game can follow a rival's from one such contact to the next. The alternative is to count
+  only a player's own parcels.
 - **Does a parcel that never arrives reveal its chain?** No, not even when the game is over, since
   the spec only has delivery reveal it.
-- **Who may play?** Anyone who can reach the server may sign up. Nothing stops one person from
-  holding several accounts, or colleagues from comparing notes.
+- **May the mailroom play?** It may, though it can call a round when only its own parcels are
+  addressed. The alternative is to refuse its account a seat.
+- **Should a late joiner always have time to deliver?** Entry closes halfway, so they may have only
+  10 rounds. That's enough in a quiet game, but a chain of 5 takes at least 17 if everyone on it is
+  fully overused. The alternative is longer games, or closing entry sooner.
 
 ## Rules that must always hold
 1. My parcel can be delivered: it starts with a real chain of acquaintances to its recipient.
@@ -27,7 +36,8 @@
 - Parcels that reach someone in the same round don't slow each other, so no player goes first.
 - One player's parcels are for different people, but rivals may happen to share a recipient.
 - Rivals' chains are equally long, but the people along them may be more or less busy.
-- A player can't leave a game and be dealt again. Deleting an account takes it out of the standings.
+- An account is dealt once in each game. Deleting it takes it out of the standings and frees its
+  name, and a new account of that name can join and be dealt afresh.
 - A late joiner's rounds are counted from when they joined.
 - A round that the mailroom calls counts as one of the game's rounds. The next is then at the first
   time on the timetable that's at least half an interval away.

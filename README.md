@@ -11,7 +11,9 @@ from acquaintance to acquaintance, knowing only that one is for, say, *"An audit
     MAILROOM_NAME=mailroom MAILROOM_PASSWORD='a long password' tmp/main
 
 It listens on `HOST` and `PORT` (127.0.0.1:8080), and keeps its data in the folder `DATA` (data/).
-The two settings above create the mailroom's account. In another terminal:
+The two settings above create the mailroom's account, once for each name. They don't reset its
+password or bring it back once it's deleted, so to replace it, start with a new name. In another
+terminal:
 
 ```sh
 api=127.0.0.1:8080
@@ -33,15 +35,16 @@ curl -s $game/parcels -H "$ann" | field "['parcels'][0]['route']"
 ## How to play
 
 - Everyone is dealt parcels whose shortest chains have 3, 4 and 5 handoffs, and then 3, 4 and 5
-  again if there are more. You can join until half of the rounds have been made.
+  again if there are more. You can join until more than half of the rounds have been made.
 - Address each parcel to one of its holder's `acquaintances`. You can change your mind until it
   moves, which it does in the first mail round from its `ready_in_round` on.
 - An acquaintance's `hold` is how many rounds they'd sit on a parcel that reached them in the next
   one. It's up to 2 for being busy, plus 1 for each parcel that anyone handed them in the last five
   rounds, up to 3 more.
 - Teammates know each other. So do people who share two of a floor, a club and a former employer,
-  and those with the same role in the same department on one floor. Team leads know the leads above
-  and below them, and each club has a secretary who knows many members, but they're all busy.
+  those at neighboring desks, and those with the same role in the same department on one floor. A
+  team lead knows a lead of their department upstairs and downstairs, and each club has a secretary
+  who knows many members, but they're all busy.
 - Most deliveries wins. Ties go to the fewest rounds that those parcels took, and then the fewest
   handoffs.
 
@@ -83,6 +86,7 @@ repeated address is applied again, and a repeated join gets `already_joined`.
 - A game's rounds are made one at a time, in order, and only a round changes who counts as overused.
 - Only the code that serves a parcel's own player, mail rounds, the store's rules and the standings
   can look inside a stored parcel.
+- Only the mailroom's routes can have the store keep a reply under an idempotency key.
 
 **Proved, of the functions that the routes call:**
 - Acquaintance is mutual in an invented firm, and a hand is dealt to different recipients.
@@ -98,9 +102,9 @@ repeated address is applied again, and a repeated join gets `already_joined`.
 - The contacts are exactly the parcels' holders, past and present, and the people whom they know.
 - A parcel's view, and the reply or refusal on addressing it, are the same whoever its recipient is
   and whatever its chain is, given its hints and length, until it's delivered. They depend on nobody
-  but its route, its holder's acquaintances and a revealed chain. Apart from the firm's size, the
-  contacts depend on nothing about anyone who isn't listed, nor on whom a contact knows unless
-  they've held a parcel. See src/secrets.stet.
+  but its route, its holder's acquaintances and a revealed chain, though those acquaintances' holds
+  count rivals' parcels. Apart from the firm's size, the contacts depend on nothing about anyone who
+  isn't listed, nor on whom a contact knows unless they've held a parcel. See src/secrets.stet.
 - A parcel adds nothing to a score until it's delivered, and then adds the rounds since its deal.
 
 That each handler passes these functions the right game and parcels, and sends their answer and
