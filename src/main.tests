@@ -87,6 +87,11 @@ fn holders(player: TestClient, game: Str) -> List<Int> {
   List.filled_by(hand.int_at("parcels.size"), at => hand.int_at("parcels.{at}.holder.id"))
 }
 
+fn ranked_names(client: TestClient, game: Str) -> List<Text> {
+  reply = client.get("{game}/standings")
+  List.filled_by(reply.int_at("standings.size"), at => reply.text_at("standings.{at}.name"))
+}
+
 test "only the mailroom opens a game" with scenarios {
   with_server(() => {
     body = `{"name":"Spring post","parcels":4}`
@@ -133,6 +138,25 @@ test "each player is dealt parcels with the same shortest chains, once" with sce
       expect player.post("{game}/players", "").text_at("error") == "already_joined"
       expect player.get("{game}/parcels").body == dealt.body
       expect player.post("/games/none/players", "").status() == 404
+    }
+  })
+}
+
+test "the mailroom can't join a game, whatever else would stop it" with scenarios {
+  with_server(() => {
+    mailroom = log_in("mailroom")
+    game = open_game(mailroom)
+    refusal = mailroom.post("{game}/players", "")
+    expect refusal.status() == 403 and refusal.text_at("error") == "mailroom_cannot_play"
+    expect mailroom.post("/games/none/players", "").status() == 404
+
+    for name in ["ann", "bob"] { _ = join(game, name) }
+    expect ranked_names(mailroom, game) == ["ann", "bob"]
+
+    // Entry closes, and then the game ends.
+    for round in 1..=20 {
+      _ = call_round(mailroom, game, round)
+      expect mailroom.post("{game}/players", "").body == refusal.body
     }
   })
 }
