@@ -122,6 +122,15 @@ pub State is saved_state.Stored {
     kept_whole_hands = tx.keeps_rule("a new player gets a parcel of each length", have_whole_hands)
     proved require kept_whole_hands
 
+    // A rule below says that a parcel is only dealt to whoever makes the change. A hand that the
+    // mailroom has in older data can still be played.
+    deals_nothing = players.all_changes(before.players, (_, was, _) => was is not none)
+      and parcels.all_changes(before.parcels, (_, was, _) => was is not none)
+
+    kept_mailroom_out =
+      tx.keeps_rule("the mailroom is never dealt a hand", deals_nothing or tx.role < mailroom_role)
+    proved require kept_mailroom_out
+
     // Otherwise a hard parcel could be thrown away, and another dealt under its number.
     hands_stay_whole = parcels.all_changes(before.parcels, ((id, member, _), _, stored) => {
       stored is not none or not players.has((id, member))

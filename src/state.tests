@@ -70,6 +70,21 @@ test "a new player gets a parcel of each length" {
   expect broken_rule(new_game(), "bo", state => add_player(edit state, "ann")) == dealing_rule
 }
 
+test "the mailroom is never dealt a hand, but may play one that it has" {
+  rule = "the mailroom is never dealt a hand"
+  var before = new_game(), parcel = corridor_parcel(3)
+  expect broken_rule(before, "mailroom", state => add_player(edit state, "mailroom")) == rule
+  expect broken_rule(before, "mailroom", state => put_parcel(edit state, "mailroom", parcel))
+    == rule
+  expect broken_rule(before, each("", "ann"), state => add_player(edit state, "mailroom"))
+    == dealing_rule
+
+  add_player(edit before, "mailroom")
+  parcel.address(corridor(6), 1)
+  expect broken_rule(before, "mailroom", state => put_parcel(edit state, "mailroom", parcel))
+    is none
+}
+
 test "a parcel is only removed with its player" {
   var before = new_game()
   add_player(edit before, "ann")
