@@ -14,8 +14,6 @@
   only a player's own parcels.
 - **Does a parcel that never arrives reveal its chain?** No, not even when the game is over, since
   the spec only has delivery reveal it.
-- **May the mailroom play?** It may, though it can call a round when only its own parcels are
-  addressed. The alternative is to refuse its account a seat.
 - **Should a late joiner always have time to deliver?** Entry closes halfway, so they may have only
   10 rounds. That's enough in a quiet game, but a chain of 5 takes at least 17 if everyone on it is
   fully overused. The alternative is longer games, or closing entry sooner.
@@ -30,6 +28,7 @@
 6. I see only the people whom my own parcels have uncovered. Nobody else sees or steers my parcels.
 7. Until my parcel is delivered, no reply or refusal tells me more about its recipient or its chain
    than the description and the chain's length.
+8. The mailroom is never dealt a hand.
 
 ## Other rules
 - A parcel's first holder never sits on it, so rivals start alike.
@@ -38,6 +37,7 @@
 - Rivals' chains are equally long, but the people along them may be more or less busy.
 - An account is dealt once in each game. Deleting it takes it out of the standings and frees its
   name, and a new account of that name can join and be dealt afresh.
+- Where older data has the mailroom seated in a game, it keeps that hand and can play it.
 - A late joiner's rounds are counted from when they joined.
 - A round that the mailroom calls counts as one of the game's rounds. The next is then at the first
   time on the timetable that's at least half an interval away.

@@ -57,7 +57,7 @@ Bodies are JSON. All but the first need `Authorization: Bearer TOKEN`.
 | `POST /join`, `POST /login` | Signs up or logs in with `{name, password}`, and returns a `token` |
 | `POST /logout`, `DELETE /me` | Ends the session, or deletes the account and its parcels |
 | `GET /games` | Lists the games, newest first |
-| `POST /games/:id/players` | Joins a game, and returns your parcels |
+| `POST /games/:id/players` | Joins a game, and returns your parcels. The mailroom gets 403 `mailroom_cannot_play` |
 | `GET /games/:id/parcels` | Your parcels, each with its `description`, `holder`, `acquaintances` and `route`, and its `shortest_chain` once delivered |
 | `PUT /games/:id/parcels/:number/address` | Addresses a parcel, with `{to: person's id}`. `DELETE` keeps it where it is |
 | `GET /games/:id/contacts` | Everyone whom your parcels have uncovered, and which holders know them |
@@ -78,6 +78,7 @@ repeated address is applied again, and a repeated join gets `already_joined`.
 - A new player gets one parcel for each of the game's chain lengths, starting in its current round.
   Each is saved with a real chain of that length to its recipient, and no chain is shorter. Its
   description fits the recipient and nobody else. So rivals' shortest chains are equally long.
+- The mailroom is never seated or dealt a parcel.
 - A game's firm and chain lengths never change, and nor do a parcel's recipient, chain and hints.
   A parcel is only removed along with its player.
 - A parcel is only addressed by its own player, to someone whom its holder knows, until it arrives.

@@ -11,7 +11,7 @@ import ./firm { Firm, PersonId }
 import ./game { Game, Round }
 import ./parcel { Parcel, Refusal }
 import ./standings { Standing, standings }
-import ./state { database, Parcels, Player, State }
+import ./state { database, mailroom_role, Parcels, Player, State }
 import ./traffic { Traffic }
 import ./views { Contact, ParcelView, contacts, view_parcel }
 
@@ -40,6 +40,10 @@ fn view_hand(state: State, viewer: Viewer, game_id: Str) -> Hand {
 fn join(caller: SignedIn<Text>, request: Request, game_id: Str) -> Response {
   access.write(request, caller, (state, tx) => {
     game = error.found(state.games.get(game_id))
+    if tx.role >= mailroom_role {
+      fail error.forbidden("the mailroom can't join a game", code: "mailroom_cannot_play")
+    }
+
     if state.players.has((game_id, tx.user_id)) {
       fail error.conflict("you've already joined this game", code: "already_joined")
     }

@@ -62,7 +62,8 @@ fn main() {
   game = mailroom.post_json<Game>("/games", `{"name":"Large","parcels":6,"rounds":200}`).id
   players = List.filled_by(max_players, number => enter("join", "player{number}"))
   chosen = players.map(player => play(player, game))
-  if mailroom.send("/games/{game}/players", web.Request { method: "POST" }).status() != some(409) {
+  latecomer = enter("join", "latecomer")
+  if latecomer.send("/games/{game}/players", web.Request { method: "POST" }).status() != some(409) {
     panic("a full game took another player")
   }
 
