@@ -29,6 +29,7 @@
 7. Until my parcel is delivered, no reply or refusal tells me more about its recipient or its chain
    than the description and the chain's length.
 8. The mailroom is never dealt a hand.
+9. An invitation's code appears only in the reply to the mailroom that asked for it.
 
 ## Other rules
 - A parcel's first holder never sits on it, so rivals start alike.

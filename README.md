@@ -62,6 +62,7 @@ Bodies are JSON. All but the first need `Authorization: Bearer TOKEN`.
 | `PUT /games/:id/parcels/:number/address` | Addresses a parcel, with `{to: person's id}`. `DELETE` keeps it where it is |
 | `GET /games/:id/contacts` | Everyone whom your parcels have uncovered, and which holders know them |
 | `GET /games/:id/standings` | Each player's rank and totals |
+| `POST /invitations` | Mailroom only. Invites `{name}`, and returns `{name, code}`. It replaces any earlier code for that name. A name that sign-up would refuse gets 400 `bad_name` or 409 `taken` |
 | `POST /games` | Mailroom only. Opens a game with `{name, parcels, rounds, round_seconds}`: 2 to 6 parcels (3 by default), 20 to 200 rounds (60), and from a second to a week apart (12 hours) |
 | `POST /games/:id/rounds` | Mailroom only. Makes the next round now, given its number as `{round}` |
 | `DELETE /games/:id` | Mailroom only. Removes a game |
@@ -69,8 +70,9 @@ Bodies are JSON. All but the first need `Authorization: Bearer TOKEN`.
 A refusal is `{error, message}`. The game's own are 409s: `already_joined`, `entry_closed`,
 `not_acquainted`, `already_delivered`, `wrong_round` and `game_over`. `GET /healthz` is for monitors.
 
-The mailroom's writes can be retried under an `idempotency-key` header. A player's ignore it: a
-repeated address is applied again, and a repeated join gets `already_joined`.
+The mailroom's writes can be retried under an `idempotency-key` header, though a code is only shown
+once, so a repeated invitation gets 409 `already_done`. A player's writes ignore it: a repeated
+address is applied again, and a repeated join gets `already_joined`.
 
 ## What's proved, and what's only tested
 

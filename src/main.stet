@@ -13,6 +13,7 @@ import server/saved_state
 import ./access
 import ./accounts
 import ./hosting
+import ./invitations
 import ./playing
 import ./rounds
 import ./secrets
@@ -38,11 +39,13 @@ claim never uses saved_state.Database.write except [
   hosting.call_round,
   hosting.open_game,
   hosting.remove_game,
+  invitations.invite,
 ]
 
 fn add_routes(edit router: http.Router<Text>) {
   accounts.add_routes(edit router)
   hosting.add_routes(edit router)
+  invitations.add_routes(edit router)
   playing.add_routes(edit router)
   rounds.keep_timetables(edit router)
   router.health("/healthz", () => true)

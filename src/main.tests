@@ -5,8 +5,8 @@ import server/access_test { Customer }
 import server/request_search
 import server/two_worlds
 import server/scenarios {
-  Reply, TestClient, anonymous, as_user, becomes_true, day, move_clock, power_loss, start,
-  stored_rows, wait,
+  Reply, TestClient, anonymous, as_user, becomes_true, checkpoint, count_writes_containing, day,
+  move_clock, power_loss, start, stored_rows, wait,
 }
 import ./bot
 import ./firm { PersonId }
@@ -44,6 +44,10 @@ fn serve_rigged() {
       store: database.upkeep(),
     )
   }
+}
+
+fn invite(mailroom: TestClient, name: Str) -> Reply {
+  mailroom.post("/invitations", json.object().put("name", name).finish())
 }
 
 fn sign_up(name: Str) -> TestClient {
@@ -350,6 +354,7 @@ test "no reply depends on a recipient, a chain or anyone whom Ann hasn't uncover
     expect holders(ann, game) == [1]
     for to in 0..10 { _ = address(ann, game, 1, to) }
     expect ann.post("{game}/players", "").text_at("error") == "already_joined"
+    for outsider in [ann, mailroom, anonymous()] { _ = invite(outsider, "cy") }
   })
 }
 
@@ -626,10 +631,53 @@ test "an old session needs the password to delete the account" with scenarios {
   })
 }
 
+test "only the mailroom invites, and only a name that could sign up" with scenarios {
+  with_server(() => {
+    (mailroom, ann) = (log_in("mailroom"), sign_up("ann"))
+    expect invite(anonymous(), "bob").status() == 401 and invite(ann, "bob").status() == 403
+
+    for name in ["ann", "Ann", "MAILROOM"] {
+      refusal = invite(mailroom, name)
+      expect refusal.status() == 409 and refusal.text_at("error") == "taken"
+    }
+
+    for name in ["a/b", "", "..", " bob", "b\u{200b}ob", "x".repeat(65), "x".repeat(60_000)] {
+      refusal = invite(mailroom, name)
+      expect refusal.status() == 400 and refusal.text_at("error") == "bad_name"
+    }
+
+    expect stored_rows("invitations").is_empty()
+
+    // Inviting a name doesn't take it.
+    (first, second) = (invite(mailroom, "bob"), invite(mailroom, "Bob"))
+    expect first.status() == 201 and first.text_at("name") == "bob"
+    expect second.status() == 201 and second.text_at("name") == "Bob"
+    expect first.text_at("code").size >= 32 and first.text_at("code") != second.text_at("code")
+    expect stored_rows("invitations").size == 1
+  })
+}
+
+test "a code appears only in the reply to the mailroom" with scenarios {
+  with_server(() => {
+    (mailroom, since) = (log_in("mailroom").with_header("idempotency-key", "ann"), checkpoint())
+    invited = invite(mailroom, "annabel")
+    code = invited.text_at("code")
+    expect invited.header("cache-control") == "no-store"
+
+    repeat = invite(mailroom, "annabel")
+    expect repeat.text_at("error") == "already_done" and not repeat.contains(code)
+
+    wait(10s)
+    expect since.places_reached(code).is_empty()
+    expect count_writes_containing(code) == 0 and count_writes_containing("annabel") > 0
+  })
+}
+
 // The next two tests find each route by themselves.
 fn set_up_player(name: Str) -> Customer {
   (player, mailroom) = (sign_up(name), log_in("mailroom"))
   game = open_game(mailroom)
+  _ = invite(mailroom, "{name}_colleague")
   _ = player.post("{game}/players", "")
   _ = address_to_first(player, game, 1)
   _ = call_round(mailroom, game, 1)
@@ -637,7 +685,12 @@ fn set_up_player(name: Str) -> Customer {
   Customer {
     people: [player],
     staff: [mailroom],
-    staff_only: ["POST /games", "DELETE /games/:game_id", "POST /games/:game_id/rounds"],
+    staff_only: [
+      "POST /games",
+      "DELETE /games/:game_id",
+      "POST /games/:game_id/rounds",
+      "POST /invitations",
+    ],
   }
 }
 

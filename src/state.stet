@@ -20,6 +20,9 @@ pub GameIndexes is store.Indexes<Text, Game> {
 
 pub data Player { name: Text }
 
+// The code itself isn't kept, but only its SHA-256.
+pub data Invitation { code_hash: [u8; 32] }
+
 // By game, member and the parcel's number, which starts at 1.
 pub type Parcels = store.Table<(Text, Text, Int), Private<Parcel>>
 
@@ -36,6 +39,9 @@ pub type State {
   pub players: store.Table<(Text, Text), Player> = store.Table(),
 
   pub parcels: Parcels = store.Table(),
+
+  // Those that haven't been used, by `name_key`.
+  pub invitations: store.Table<Text, Invitation> = store.Table(),
 }
 
 pub State is store.Tables
@@ -52,7 +58,7 @@ pub fn State.traffic_in(self, game_id: Str) -> Traffic {
 
 pub fn State.remove_game(edit self, game_id: Str) {
   // A new table won't compile until it's listed here.
-  State { games: _, firms: _, traffic: _, players: _, parcels: _ } = self
+  State { games: _, firms: _, traffic: _, players: _, parcels: _, invitations: _ } = self
   @games.remove(game_id)
   @firms.remove(game_id)
   @traffic.remove(game_id)
@@ -63,7 +69,7 @@ pub fn State.remove_game(edit self, game_id: Str) {
 // Deletes a removed member's rows. The library calls it as that member.
 pub fn State.remove_member(edit self, edit tx: Tx, _member_id: Str) {
   // A new table won't compile until it's listed here.
-  State { games: _, firms: _, traffic: _, players: _, parcels: _ } = self
+  State { games: _, firms: _, traffic: _, players: _, parcels: _, invitations: _ } = self
   for game_id in @games.all().keys() {
     invariant every key: (Text, Text) {
       @players.row(key) is none or (old @players).row(key) is not none
@@ -79,7 +85,10 @@ pub State is saved_state.Stored {
 
   fn rules(before: State, after: State, edit tx: Tx) {
     // A new table won't compile until it's listed here.
-    State { games, firms, traffic, players, parcels } = after
+    State { games, firms, traffic, players, parcels, invitations } = after
+
+    invites_nobody = invitations.all_changes(before.invitations, (_, _, now) => now is none)
+    tx.guard_rule("only the mailroom invites", invites_nobody or tx.role >= mailroom_role)
 
     is_hosted = games.all_changes(before.games, (id, _, _) => {
       before.games.has(id) == games.has(id) or tx.role >= mailroom_role

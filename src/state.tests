@@ -1,5 +1,6 @@
 // These tests break each rule in `State.rules` on purpose. The routes never do, so nothing else
 // would notice if a rule were weakened or removed.
+import sha256
 import ./deal { Deal }
 import ./firm { PersonId }
 import ./sample { corridor, corridor_parcel, small_firm }
@@ -21,6 +22,19 @@ const first_round_at = Moment.epoch() + 60s
 
 fn add_game(edit state: State, id: Str) {
   state.games.insert(id, Game("Spring post", 2, 20, 60, Moment.epoch()))
+}
+
+fn invite(edit state: State, name: Str, code: Str) {
+  state.invitations.put(name, Invitation { code_hash: sha256.sha256(code) })
+}
+
+test "only the mailroom invites" {
+  var before = State {}
+  invite(edit before, "ann", "first")
+  (user, name) = (each("", "ann"), each("ann", "bob"))
+  expect broken_rule(before, "mailroom", state => invite(edit state, name, "second")) is none
+  expect broken_rule(before, user, state => invite(edit state, name, "second"))
+    == "only the mailroom invites"
 }
 
 test "only the mailroom opens or removes a game" {

@@ -1,0 +1,31 @@
+// Invitations, by which the mailroom lets each employee have an account.
+import json
+import server/account
+import server/auth
+import server/http { Request, Response, Staff }
+import server/members
+import server/saved_state { Tx }
+import server/verbs { Verbs }
+import ./names { name_key }
+import ./state { database, Invitation }
+
+pub fn add_routes(edit router: http.Router<Text>) { router.write("POST /invitations", invite) }
+
+// A token's text is sealed, so this reply is the only place that the code can go.
+fn invite(caller: Staff<Text>, request: Request) -> Response {
+  name = account.text_in(request, "name")
+  code = auth.new_token()
+  database.write(request, caller, (state, tx) => {
+    check_name(tx, name)
+    state.invitations.put(name_key(name), Invitation { code_hash: code.hash })
+    http.json(201, json.object().put("name", name).finish()).with_token("code", code)
+  })
+}
+
+// Fails as a sign-up would, with 400 bad_name or 409 taken.
+fn check_name(tx: Tx, name: Str) {
+  var trial = copy tx
+
+  // allow(lost-edit): the library has no other way to ask, and the account mustn't be saved.
+  _ = members.add_account(edit trial, name, members.no_password(), database)
+}
