@@ -631,6 +631,15 @@ test "an old session needs the password to delete the account" with scenarios {
   })
 }
 
+test "nobody signs up without an invitation" with scenarios {
+  with_server(() => {
+    ann = `{"name":"ann","password":"a long password"}`
+    refusal = anonymous().post("/join", ann)
+    expect refusal.status() == 403 and refusal.text_at("error") == "not_invited"
+    expect anonymous().post("/login", ann).status() == 401
+  })
+}
+
 test "only the mailroom invites, and only a name that could sign up" with scenarios {
   with_server(() => {
     (mailroom, ann) = (log_in("mailroom"), sign_up("ann"))
