@@ -1,5 +1,7 @@
 // Invitations, by which the mailroom lets each employee have an account.
+import error
 import json
+import sha256
 import server/account
 import server/auth
 import server/http { Request, Response, Staff }
@@ -7,7 +9,7 @@ import server/members
 import server/saved_state { Tx }
 import server/verbs { Verbs }
 import ./names { name_key }
-import ./state { database, Invitation }
+import ./state { database, Invitation, State }
 
 pub fn add_routes(edit router: http.Router<Text>) { router.write("POST /invitations", invite) }
 
@@ -28,4 +30,17 @@ fn check_name(tx: Tx, name: Str) {
 
   // allow(lost-edit): the library has no other way to ask, and the account mustn't be saved.
   _ = members.add_account(edit trial, name, members.no_password(), database)
+}
+
+// Every code that won't do gets the same refusal, so it doesn't tell who has been invited.
+pub fn check_code(state: State, name: Str, code: Str) {
+  claim succeeds == is_invited(state, name, code)
+
+  if state.invitations.get(name_key(name))?.code_hash != sha256.sha256(code) {
+    fail error.forbidden("you need an invitation from the mailroom", code: "not_invited")
+  }
+}
+
+spec fn is_invited(state: State, name: Str, code: Str) -> Bool {
+  state.invitations.row(name_key(name)) is some(found) and found.code_hash == sha256.sha256(code)
 }

@@ -4,6 +4,7 @@
 import cores
 import settings
 import system
+import server/account
 import server/auth
 import server/config
 import server/http
@@ -41,6 +42,19 @@ claim never uses saved_state.Database.write except [
   hosting.remove_game,
   invitations.invite,
 ]
+
+// Nobody signs up unless their request has shown the code for that name.
+claim before members.sign_up_and_log_in(_, login, _, _) inside accounts.join {
+  invitations.check_code(name: login.name) returned _
+}
+
+// No route has another way to make an account, or to give one another name.
+claim never uses account.sign_up_with_rules except [members.sign_up_and_log_in]
+claim never uses members.add_account except [invitations.check_name]
+claim never uses members.sign_up_as_guest
+claim never uses members.sign_up_with_identity
+claim never uses members.change_name
+claim never uses members.set_name
 
 fn add_routes(edit router: http.Router<Text>) {
   accounts.add_routes(edit router)
