@@ -1,11 +1,6 @@
 # Notes
 
 ## Open questions about the spec
-- **Who may play?** Anyone who can reach the server may sign up, 600 times an hour from one address,
-  and the rules below hold for an account, not for a person. So one person can map the firm with
-  throwaway accounts, which vanish from the standings once deleted, or take all of a game's seats,
-  and the mailroom can't remove them. The alternative is one account for each employee, by
-  invitation or the company's sign-in. Nothing would stop colleagues from comparing notes.
 - **"One handoff happens at each mail round": for each parcel, or for each player?** It's taken as
   one for each parcel, so all of a player's parcels can move in the same round.
 - **Overused by whom?** By all the players of a game together, so a popular contact slows everyone
@@ -30,6 +25,8 @@
    than the description and the chain's length.
 8. The mailroom is never dealt a hand.
 9. An invitation's code appears only in the reply to the mailroom that asked for it.
+10. Every new player's account comes from an invitation of the mailroom's for that name, and no
+    invitation makes two.
 
 ## Other rules
 - A parcel's first holder never sits on it, so rivals start alike.
@@ -37,7 +34,14 @@
 - One player's parcels are for different people, but rivals may happen to share a recipient.
 - Rivals' chains are equally long, but the people along them may be more or less busy.
 - An account is dealt once in each game. Deleting it takes it out of the standings and frees its
-  name, and a new account of that name can join and be dealt afresh.
+  name, but doesn't bring its code back. If the mailroom invites that name again, the new account
+  can join and be dealt afresh.
+- A code doesn't expire, even if the mailroom's account that asked for it is deleted. A sign-up
+  that's refused doesn't use it up.
+- The code is checked before the name's and the password's rules, so only its holder gets those
+  refusals. A request with no name at all gets 400 `bad_name`.
+- Case doesn't matter in a name, and an account keeps the spelling that it signed up with.
+- Accounts that were made before there were invitations keep working.
 - Where older data has the mailroom seated in a game, it keeps that hand and can play it.
 - A late joiner's rounds are counted from when they joined.
 - A round that the mailroom calls counts as one of the game's rounds. The next is then at the first

@@ -18,9 +18,12 @@ terminal:
 ```sh
 api=127.0.0.1:8080
 field() { python3 -c "import json, sys; print(json.load(sys.stdin)$1)"; }
-log_in() { curl -s $api/$1 --json "{\"name\":\"$2\",\"password\":\"a long password\"}" | field "['token']"; }
-mailroom="Authorization: Bearer $(log_in login mailroom)"
-ann="Authorization: Bearer $(log_in join ann)"
+token() { curl -s $api/$1 --json "{$2,\"password\":\"a long password\"}" | field "['token']"; }
+mailroom="Authorization: Bearer $(token login '"name":"mailroom"')"
+
+# The mailroom invites Ann, and she signs up with the code.
+code=$(curl -s $api/invitations -H "$mailroom" --json '{"name":"ann"}' | field "['code']")
+ann="Authorization: Bearer $(token join '"name":"ann","code":"'$code'"')"
 
 # The mailroom opens a game. Ann joins it, and addresses her first parcel.
 game=$api/games/$(curl -s $api/games -H "$mailroom" --json '{"name":"Spring post"}' | field "['id']")
@@ -31,6 +34,9 @@ curl -s -X PUT $game/parcels/1/address -H "$ann" --json "{\"to\":$to}" | field "
 curl -s $game/rounds -H "$mailroom" --json '{"round":1}'
 curl -s $game/parcels -H "$ann" | field "['parcels'][0]['route']"
 ```
+
+Accounts are by invitation. The mailroom is trusted to invite each employee once, and nothing stops
+colleagues from comparing notes.
 
 ## How to play
 
@@ -50,11 +56,12 @@ curl -s $game/parcels -H "$ann" | field "['parcels'][0]['route']"
 
 ## Routes
 
-Bodies are JSON. All but the first need `Authorization: Bearer TOKEN`.
+Bodies are JSON. All but the first two need `Authorization: Bearer TOKEN`.
 
 | Route | What it does |
 |-|-|
-| `POST /join`, `POST /login` | Signs up or logs in with `{name, password}`, and returns a `token` |
+| `POST /join` | Signs up with `{name, password, code}`, and returns a `token`. A code makes one account, and anything but that name's unused code gets 403 `not_invited` |
+| `POST /login` | Logs in with `{name, password}`, and returns a `token` |
 | `POST /logout`, `DELETE /me` | Ends the session, or deletes the account and its parcels |
 | `GET /games` | Lists the games, newest first |
 | `POST /games/:id/players` | Joins a game, and returns your parcels. The mailroom gets 403 `mailroom_cannot_play` |

@@ -41,6 +41,17 @@ pub fn check_code(state: State, name: Str, code: Str) {
   }
 }
 
+pub fn use_code(edit state: State, name: Str, code: Str) {
+  claim succeeds == is_invited(old state, name, code)
+
+  // Neither that code nor any other will work for this name again, and nobody else loses theirs.
+  claim if succeeds { state.invitations.row(name_key(name)) is none }
+  claim state.invitations.differs_only_at(old state.invitations, name_key(name))
+
+  check_code(state, name, code)
+  state.invitations.remove(name_key(name))
+}
+
 spec fn is_invited(state: State, name: Str, code: Str) -> Bool {
   state.invitations.row(name_key(name)) is some(found) and found.code_hash == sha256.sha256(code)
 }

@@ -50,8 +50,16 @@ fn invite(mailroom: TestClient, name: Str) -> Reply {
   mailroom.post("/invitations", json.object().put("name", name).finish())
 }
 
+fn code_for(name: Str) -> Text { invite(log_in("mailroom"), name).text_at("code") }
+
+fn send_sign_up(name: Str, code: Str, password: Str = "a long password") -> Reply {
+  body = json.object().put("name", name).put("password", password).put("code", code)
+  anonymous().post("/join", body.finish())
+}
+
 fn sign_up(name: Str) -> TestClient {
-  as_user(name).with_login(anonymous().post("/join", "name={name}&password={name}+password", :form))
+  body = "name={name}&password={name}+password&code={code_for(name)}"
+  as_user(name).with_login(anonymous().post("/join", body, :form))
 }
 
 fn log_in(name: Str) -> TestClient {
@@ -631,12 +639,113 @@ test "an old session needs the password to delete the account" with scenarios {
   })
 }
 
+fn is_not_invited(reply: Reply) -> Bool {
+  reply.status() == 403 and reply.text_at("error") == "not_invited"
+}
+
 test "nobody signs up without an invitation" with scenarios {
   with_server(() => {
     ann = `{"name":"ann","password":"a long password"}`
     refusal = anonymous().post("/join", ann)
-    expect refusal.status() == 403 and refusal.text_at("error") == "not_invited"
+    expect is_not_invited(refusal)
     expect anonymous().post("/login", ann).status() == 401
+
+    // The refusal is the same whether a name is invited, free, taken or not allowed.
+    code = code_for("ann")
+    for name in ["bob", "mailroom", "a/b", "", "x".repeat(60_000)] {
+      for password in ["a long password", "short"] {
+        expect send_sign_up(name, code, password).body == refusal.body
+      }
+    }
+
+    for wrong in [
+      `"x"`,
+      `""`,
+      `null`,
+      `7`,
+      "[{json.quote(code)}]",
+      `"\u0000"`,
+      json.quote("{code} "),
+    ] {
+      body = "\{\"name\":\"ann\",\"password\":\"a long password\",\"code\":{wrong}}"
+      expect anonymous().post("/join", body).body == refusal.body
+    }
+
+    expect anonymous().post("/join", ann).body == refusal.body
+    expect send_sign_up("ann", code).status() == 200
+    expect send_sign_up("ann", code).body == refusal.body
+  })
+}
+
+test "a code outlasts a refused sign-up, a restart, a year and the mailroom's account"
+    with scenarios {
+  with_server(() => {
+    code = code_for("ann")
+    refusal = send_sign_up("ann", code, "short")
+    expect refusal.status() == 400 and refusal.text_at("error") == "bad_password"
+    expect log_in("mailroom").delete("/me").status() == 204
+
+    power_loss()
+    move_clock(day * 365)
+    start([])
+    signed_up = send_sign_up("Ann", code)
+    expect signed_up.status() == 200
+    expect signed_up.text_at("name") == "Ann" and signed_up.int_at("role") == 0
+    expect as_user("ann").with_login(signed_up).get("/games").status() == 200
+  })
+}
+
+test "only a name's latest code works, and for just one of two sign-ups at once" with scenarios {
+  set_time_limit(120s)
+  with_server(() => {
+    (replaced, code) = (code_for("bob"), code_for("Bob"))
+    expect is_not_invited(send_sign_up("bob", replaced))
+
+    replies = simulate(only: [], () => tasks.map_index(2, _ => send_sign_up("bob", code)))
+    expect replies.count(reply => reply.status() == 200) == 1 and replies.any(is_not_invited)
+  })
+}
+
+test "a code is either used or replaced, when both happen at once" with scenarios {
+  set_time_limit(120s)
+  with_server(() => {
+    (mailroom, code) = (log_in("mailroom"), code_for("bob"))
+    (signed_up, invited) = simulate(
+      only: [],
+      () => tasks.all(() => send_sign_up("bob", code), () => invite(mailroom, "bob")),
+    )
+
+    statuses = (signed_up.status(), invited.status())
+    expect statuses == (200, 409) or statuses == (403, 201)
+    expect stored_rows("invitations").size == if invited.status() == 201 { 1 } else { 0 }
+  })
+}
+
+test "whatever fails, a code is used up exactly when its account is made" with scenarios {
+  set_time_limit(120s)
+  with_server(() => {
+    code = code_for("ann")
+    reply = simulate(() => send_sign_up("ann", code))
+
+    has_account =
+      anonymous().post("/login", `{"name":"ann","password":"a long password"}`).status() == 200
+    if reply.end is :status(200) { expect has_account }
+    expect stored_rows("invitations").is_empty() == has_account
+    expect send_sign_up("ann", code).status() == if has_account { 403 } else { 200 }
+  })
+}
+
+test "deleting an account doesn't bring its code back, but a new one works" with scenarios {
+  with_server(() => {
+    (game, code) = (open_game(log_in("mailroom")), code_for("ann"))
+    ann = as_user("ann").with_login(send_sign_up("ann", code))
+    expect ann.post("{game}/players", "").status() == 201 and ann.delete("/me").status() == 204
+    expect is_not_invited(send_sign_up("ann", code))
+
+    power_loss()
+    start([])
+    expect is_not_invited(send_sign_up("ann", code))
+    expect holders(join(game, "ann"), game).size == 3
   })
 }
 
@@ -676,6 +785,16 @@ test "a code appears only in the reply to the mailroom" with scenarios {
     repeat = invite(mailroom, "annabel")
     expect repeat.text_at("error") == "already_done" and not repeat.contains(code)
 
+    // It's sent back by someone else, and then by its owner, who is refused at first.
+    for reply in [
+      send_sign_up("bob", code),
+      send_sign_up("annabel", code, "short"),
+      send_sign_up("annabel", code),
+    ] {
+      expect not reply.contains(code)
+    }
+
+    expect stored_rows("invitations").is_empty()
     wait(10s)
     expect since.places_reached(code).is_empty()
     expect count_writes_containing(code) == 0 and count_writes_containing("annabel") > 0
@@ -706,11 +825,12 @@ fn set_up_player(name: Str) -> Customer {
 test "each route keeps players apart" with scenarios {
   set_time_limit(5m)
 
-  // Anyone may find any game, follow its standings and join it.
+  // Anyone may find any game, follow its standings and join it. A code works for whoever has it.
   access_test.run(with_server, set_up_player, [
     :shared("/games"),
     :shared("GET /games/:game_id/standings"),
     :shared_input("/games/*", "game_id"),
+    :shared_input("POST /join", "code"),
   ])
 }
 

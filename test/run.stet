@@ -5,7 +5,8 @@ import settings
 import tasks
 import web
 
-data Login is Json { name: Text, password: Text }
+data Login is Json { name: Text, password: Text, code: Text? = none }
+data Invitation is Json { code: Text }
 data Session is Json { token: Text }
 data Game is Json { id: Text, round: Int }
 data Games is Json { games: List<Game> }
@@ -38,12 +39,17 @@ fn start() -> exec.Child {
 }
 
 // `door` is "join" or "login".
-fn enter(door: Str, name: Str) -> web.Client {
+fn enter(door: Str, name: Str, code: Text? = none) -> web.Client {
   url = settings.url("URL") else panic("URL isn't set")
   var client = web.Client { site: web.site(url) }
-  session = client.post_json<Session>("/{door}", json.encode(Login { name, password }))
+  session = client.post_json<Session>("/{door}", json.encode(Login { name, password, code }))
   client.auth = web.bearer_from_secret(session.token, url)
   client
+}
+
+fn sign_up(mailroom: web.Client, name: Str) -> web.Client {
+  body = json.object().put("name", name).finish()
+  enter("join", name, mailroom.post_json<Invitation>("/invitations", body).code)
 }
 
 // Joins the game and addresses every parcel. Returns whom they're addressed to.
@@ -60,9 +66,9 @@ fn main() {
   var server = start()
   mailroom = enter("login", "mailroom")
   game = mailroom.post_json<Game>("/games", `{"name":"Large","parcels":6,"rounds":200}`).id
-  players = List.filled_by(max_players, number => enter("join", "player{number}"))
+  players = List.filled_by(max_players, number => sign_up(mailroom, "player{number}"))
   chosen = players.map(player => play(player, game))
-  latecomer = enter("join", "latecomer")
+  latecomer = sign_up(mailroom, "latecomer")
   if latecomer.send("/games/{game}/players", web.Request { method: "POST" }).status() != some(409) {
     panic("a full game took another player")
   }
