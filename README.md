@@ -70,6 +70,7 @@ Bodies are JSON. All but the first two need `Authorization: Bearer TOKEN`.
 | `GET /games/:id/contacts` | Everyone whom your parcels have uncovered, and which holders know them |
 | `GET /games/:id/standings` | Each player's rank and totals |
 | `POST /invitations` | Mailroom only. Invites `{name}`, and returns `{name, code}`. It replaces any earlier code for that name. A name that sign-up would refuse gets 400 `bad_name` or 409 `taken` |
+| `DELETE /accounts/:name` | Mailroom only. Removes that account with its sessions, seats and parcels, and cancels any unused code for the name. It gets 404 if there's neither, and 403 for a mailroom's account |
 | `POST /games` | Mailroom only. Opens a game with `{name, parcels, rounds, round_seconds}`: 2 to 6 parcels (3 by default), 20 to 200 rounds (60), and from a second to a week apart (12 hours) |
 | `POST /games/:id/rounds` | Mailroom only. Makes the next round now, given its number as `{round}` |
 | `DELETE /games/:id` | Mailroom only. Removes a game |

@@ -1,14 +1,16 @@
-// Signing up, logging in and leaving.
+// Signing up, logging in, leaving and being removed.
 import error
 import server/account
-import server/http { Anyone, NoLimit, Request, Response, SignedIn }
+import server/http { Anyone, NoLimit, Request, Response, SignedIn, Staff }
 import server/members
 import server/verbs { Verbs }
 import ./invitations
+import ./names { name_key }
 import ./state { database, State }
 
 pub fn add_routes(edit router: http.Router<Text>) {
   router.write("POST /logout", log_out)
+  router.write("DELETE /accounts/:name", remove)
 
   // These hash a password, so they get a longer time limit.
   router.with(members.slow, group => {
@@ -59,4 +61,19 @@ fn log_out(caller: SignedIn<Text>, request: Request) -> Response {
 fn leave(caller: SignedIn<Text>, request: Request) -> Response {
   password = account.password_if_sent(request)
   members.delete_account(request, caller, password, database, password_grace: 600s)
+}
+
+fn remove(caller: Staff<Text>, request: Request, name: Str) -> Response {
+  database.write(request, caller, (state, tx) => {
+    // `by_name` would miss a name that looks like an email address.
+    if tx.members.any_by_name(name) is some(member) {
+      // This fails with 403 for a mailroom's account.
+      members.remove_account(edit tx, member.id, members.as_staff(caller), database)
+    } else if not state.invitations.has(name_key(name)) {
+      fail error.not_found()
+    }
+
+    state.invitations.remove(name_key(name))
+    http.empty(204)
+  })
 }

@@ -37,6 +37,7 @@ claim never uses private_rows.Private.read_for_index
 // Only the mailroom can have the store keep a reply under an idempotency key.
 claim never uses saved_state.Database.write except [
   access.write,
+  accounts.remove,
   hosting.call_round,
   hosting.open_game,
   hosting.remove_game,

@@ -1,6 +1,7 @@
 // These tests run the real server on a simulated network, disk and clock.
 import json
 import tasks
+import unicode
 import server/access_test { Customer }
 import server/request_search
 import server/two_worlds
@@ -801,11 +802,89 @@ test "a code appears only in the reply to the mailroom" with scenarios {
   })
 }
 
+test "only the mailroom removes an account, and its sessions, seats and parcels go too"
+    with scenarios {
+  with_server(() => {
+    mailroom = log_in("mailroom")
+    (game, other) = (open_game(mailroom), open_game(mailroom))
+    (ann, bob) = (join(game, "ann"), join(game, "bob"))
+    expect bob.post("{other}/players", "").status() == 201
+    (hand, second_session) = (ann.get("{game}/parcels"), log_in("bob"))
+    for name in ["ann", "bob", "nobody"] {
+      expect anonymous().delete("/accounts/{name}").status() == 401
+      expect ann.delete("/accounts/{name}").status() == 403
+    }
+
+    expect mailroom.delete("/accounts/bob").status() == 204
+    for session in [bob, second_session] { expect session.get("/games").status() == 401 }
+    expect becomes_true(1s, () => ranked_names(ann, game) == ["ann"])
+    expect ranked_names(ann, other).is_empty() and stored_rows("parcels").size == 3
+    expect ann.get("{game}/parcels").body == hand.body
+    expect mailroom.delete("/accounts/bob").status() == 404
+
+    expect mailroom.delete("/accounts/mailroom").status() == 403
+    expect call_round(mailroom, game, 1).status() == 201
+  })
+}
+
+test "one mailroom can't remove another" with scenarios {
+  with_server(() => {
+    power_loss()
+    start(["MAILROOM_NAME=clerk", "MAILROOM_PASSWORD=clerk password"])
+    expect log_in("clerk").delete("/accounts/MAILROOM").status() == 403
+    expect log_in("mailroom").delete("/accounts/clerk").status() == 403
+  })
+}
+
+test "the mailroom can cancel the code or remove the account of any name" with scenarios {
+  with_server(() => {
+    (mailroom, other) = (log_in("mailroom"), code_for("dee"))
+    unusual: List<Text> = ["Zoë Ng", `a\b`, "a%2Fb", "a?b#c;d", "...", "*", "x".repeat(64)]
+    for name in unusual + ["cy", "cy@example.com"] {
+      (path, canceled) = ("/accounts/{unicode.upper(name).percent_encode()}", code_for(name))
+      expect mailroom.delete(path).status() == 204 and mailroom.delete(path).status() == 404
+      expect is_not_invited(send_sign_up(name, canceled))
+
+      used = code_for(name)
+      player = as_user("player").with_login(send_sign_up(name, used))
+      expect mailroom.delete(path).status() == 204 and player.get("/games").status() == 401
+      expect is_not_invited(send_sign_up(name, used))
+    }
+
+    expect mailroom.delete("/accounts/{"x".repeat(4000)}").status() == 404
+    expect send_sign_up("dee", other).status() == 200
+  })
+}
+
+test "someone who is removed as they sign up or join is left with nothing" with scenarios {
+  set_time_limit(120s)
+  with_server(() => {
+    mailroom = log_in("mailroom")
+    (game, ann, code) = (open_game(mailroom), sign_up("ann"), code_for("bob"))
+    (_, _, ann_removed, bob_removed) = simulate(
+      only: [],
+      () => tasks.all(
+        () => ann.post("{game}/players", ""),
+        () => send_sign_up("bob", code),
+        () => mailroom.delete("/accounts/ann"),
+        () => mailroom.delete("/accounts/bob"),
+      ),
+    )
+
+    expect ann_removed.status() == 204 and bob_removed.status() == 204
+    for name in ["ann", "bob"] { expect mailroom.delete("/accounts/{name}").status() == 404 }
+    expect becomes_true(1s, () => ranked_names(mailroom, game).is_empty())
+    expect stored_rows("parcels").is_empty()
+  })
+}
+
 // The next two tests find each route by themselves.
 fn set_up_player(name: Str) -> Customer {
   (player, mailroom) = (sign_up(name), log_in("mailroom"))
   game = open_game(mailroom)
   _ = invite(mailroom, "{name}_colleague")
+  _ = invite(mailroom, "{name}_leaver")
+  _ = mailroom.delete("/accounts/{name}_leaver")
   _ = player.post("{game}/players", "")
   _ = address_to_first(player, game, 1)
   _ = call_round(mailroom, game, 1)
@@ -818,6 +897,7 @@ fn set_up_player(name: Str) -> Customer {
       "DELETE /games/:game_id",
       "POST /games/:game_id/rounds",
       "POST /invitations",
+      "DELETE /accounts/:name",
     ],
   }
 }

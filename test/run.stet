@@ -62,6 +62,14 @@ fn play(player: web.Client, game: Str) -> List<Int> {
   })
 }
 
+fn wait_until<E>(problem: Literal, is_done: fn() -> Bool fails E) {
+  deadline = Clock.monotonic() + 30s
+  while not is_done() {
+    if Clock.monotonic() > deadline { panic(problem) }
+    _ = tasks.sleep(200ms)
+  }
+}
+
 fn main() {
   var server = start()
   mailroom = enter("login", "mailroom")
@@ -84,15 +92,22 @@ fn main() {
 
   standings = mailroom.get_json<Standings>("/games/{game}/standings").standings
   if standings.size != max_players { panic("a player is missing from the standings") }
+
+  // Removing an account frees its seat.
+  _ = mailroom.request("/accounts/player0", web.Request { method: "DELETE" })
+  wait_until(
+    "a removed player kept their seat",
+    () => mailroom.get_json<Standings>("/games/{game}/standings").standings.size < max_players,
+  )
+  _ = play(latecomer, game)
   _ = mailroom.request("/games/{game}", web.Request { method: "DELETE" })
 
   // Rounds come by the real clock too.
   _ = mailroom.post_json<Game>("/games", `{"name":"Quick","round_seconds":1}`)
-  deadline = Clock.monotonic() + 30s
-  while mailroom.get_json<Games>("/games").games[0].round < 2 {
-    if Clock.monotonic() > deadline { panic("the timetable made no rounds") }
-    _ = tasks.sleep(200ms)
-  }
+  wait_until(
+    "the timetable made no rounds",
+    () => mailroom.get_json<Games>("/games").games[0].round >= 2,
+  )
 
   if exec.stop(server, :term, 10s) is not :exited(0) { panic("the server didn't stop cleanly") }
 }
