@@ -1,13 +1,11 @@
 // Plays the largest game on the built server, with real sockets, files and time.
 import exec
 import json { Json }
-import settings
 import tasks
 import web
+import ./built { enter, start }
 
-data Login is Json { name: Text, password: Text, code: Text? = none }
 data Invitation is Json { code: Text }
-data Session is Json { token: Text }
 data Game is Json { id: Text, round: Int }
 data Games is Json { games: List<Game> }
 data Card { id: Int }
@@ -18,34 +16,6 @@ data Standing { name: Text }
 data Standings is Json { standings: List<Standing> }
 
 const max_players = 500
-const password = "a long password"
-
-// Starts the server, and waits until it says that it's ready.
-fn start() -> exec.Child {
-  program = settings.program("PROGRAM") else panic("PROGRAM isn't set")
-  options = exec.Start {
-    output: :pipe,
-    error: :inherit,
-    overrides: exec.any_environment(),
-    settings: [
-      exec.EnvVar { name: "MAILROOM_NAME", value: "mailroom" },
-      exec.EnvVar { name: "MAILROOM_PASSWORD", value: password },
-    ],
-  }
-
-  :started(server) = exec.start(program, options) else panic("the server didn't start")
-  if Exec.stream(server, :output)?.next() is none { panic("the server didn't start") }
-  server
-}
-
-// `door` is "join" or "login".
-fn enter(door: Str, name: Str, code: Text? = none) -> web.Client {
-  url = settings.url("URL") else panic("URL isn't set")
-  var client = web.Client { site: web.site(url) }
-  session = client.post_json<Session>("/{door}", json.encode(Login { name, password, code }))
-  client.auth = web.bearer_from_secret(session.token, url)
-  client
-}
 
 fn sign_up(mailroom: web.Client, name: Str) -> web.Client {
   body = json.object().put("name", name).finish()

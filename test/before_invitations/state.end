@@ -1,0 +1,2 @@
+
+3942343975 7660 12 2 4082
