@@ -1,17 +1,7 @@
 # Notes
 
 ## Open questions about the spec
-- **"One handoff happens at each mail round": for each parcel, or for each player?** It's taken as
-  one for each parcel, so all of a player's parcels can move in the same round.
-- **Overused by whom?** By all the players of a game together, so a popular contact slows everyone
-  down. A player can therefore tell when a contact whom they can see is handed a parcel, and in a
-  quiet game can follow a rival's from one such contact to the next. The alternative is to count
-  only a player's own parcels.
-- **Does a parcel that never arrives reveal its chain?** No, not even when the game is over, since
-  the spec only has delivery reveal it.
-- **Should a late joiner always have time to deliver?** Entry closes halfway, so they may have only
-  10 rounds. That's enough in a quiet game, but a chain of 5 takes at least 17 if everyone on it is
-  fully overused. The alternative is longer games, or closing entry sooner.
+None.
 
 ## Rules that must always hold
 1. My parcel can be delivered: it starts with a real chain of acquaintances to its recipient.
@@ -29,6 +19,11 @@
     invitation makes two.
 
 ## Other rules
+- A round makes one handoff for each parcel, so all of a player's parcels can move together.
+- Overuse is shared by all of a game's players, though it lets them notice a rival's parcel.
+- A parcel that never arrives reveals nothing, even after the game.
+- Entry closes halfway, and a late joiner isn't promised time to deliver.
+- The mailroom may delete its own account.
 - A parcel's first holder never sits on it, so rivals start alike.
 - Parcels that reach someone in the same round don't slow each other, so no player goes first.
 - One player's parcels are for different people, but rivals may happen to share a recipient.
@@ -40,6 +35,7 @@
   that's refused doesn't use it up.
 - The code is checked before the name's and the password's rules, so only its holder gets those
   refusals. A request with no name at all gets 400 `bad_name`.
+- One network address may make about 600 sign-ups an hour, even with codes.
 - Case doesn't matter in a name, and an account keeps the spelling that it signed up with.
 - Accounts that were made before there were invitations keep working.
 - Where older data has the mailroom seated in a game, it keeps that hand and can play it.
