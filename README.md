@@ -88,7 +88,9 @@ address is applied again, and a repeated join gets `already_joined`.
 - A new player gets one parcel for each of the game's chain lengths, starting in its current round.
   Each is saved with a real chain of that length to its recipient, and no chain is shorter. Its
   description fits the recipient and nobody else. So rivals' shortest chains are equally long.
-- The mailroom is never seated or dealt a parcel.
+- The mailroom is never dealt a parcel.
+- A sign-up only begins once its request has passed the check of a code for that name. No route uses
+  the sign-in library's other ways to make or rename an account.
 - A game's firm and chain lengths never change, and nor do a parcel's recipient, chain and hints.
   A parcel is only removed along with its player.
 - A parcel is only addressed by its own player, to someone whom its holder knows, until it arrives.
@@ -100,6 +102,9 @@ address is applied again, and a repeated join gets `already_joined`.
 - Only the mailroom's routes can have the store keep a reply under an idempotency key.
 
 **Proved, of the functions that the routes call:**
+- A code passes the check exactly when its hash is the one that's saved for the name. The change
+  that makes an account checks it again and removes that invitation, and no other, so no invitation
+  makes two accounts.
 - Acquaintance is mutual in an invented firm, and a hand is dealt to different recipients.
 - While a game lasts and a parcel hasn't arrived, addressing it to any acquaintance is accepted.
 - A round moves every parcel that's addressed and ready. Its new hold is the receiver's busyness
@@ -122,11 +127,13 @@ That each handler passes these functions the right game and parcels, and sends t
 nothing more, is only tested. The proofs take the store and sign-in libraries on trust. They don't
 rule out a panic, or say anything of how long a reply takes.
 
-**Checked on every change:** only the mailroom opens or removes a game, or makes a round before it's
-due, and there are at most 100 games of 500 players.
+**Checked on every change:** only the mailroom makes or replaces an invitation, opens or removes a
+game, or makes a round before it's due, and there are at most 100 games of 500 players.
 
-**Only tested:** that dealing always finds a parcel, and that nobody is dealt twice; that the hints
-can be steered by; an acquaintance's `shares`; the standings' totals and order; and
-what survives races, crashes and a failing disk. For the secrets, a test plays one scene in two
-small firms that differ only in what a player hasn't uncovered, and compares the replies of every
-route but joining a game.
+**Only tested:** that a code appears only in the reply to the mailroom; that an invitation and an
+account agree on which spellings are the same name; what removing an account takes with it; that
+older data still opens; that dealing always finds a parcel, and that nobody is dealt twice; that the
+hints can be steered by; an acquaintance's `shares`; the standings' totals and order; and what
+survives races, crashes and a failing disk. For the secrets, a test plays one scene in two small
+firms that differ only in what a player hasn't uncovered, and compares the replies of every route
+but joining a game.
