@@ -776,6 +776,17 @@ test "only the mailroom invites, and only a name that could sign up" with scenar
   })
 }
 
+test "a sign-up or an invitation with no readable name gets bad_name" with scenarios {
+  with_server(() => {
+    mailroom = log_in("mailroom")
+    for body in ["", `{`, `[]`, `{}`, `{"name":3}`, `{"name":"a\u0000"}`] {
+      for refusal in [anonymous().post("/join", body), mailroom.post("/invitations", body)] {
+        expect refusal.status() == 400 and refusal.text_at("error") == "bad_name"
+      }
+    }
+  })
+}
+
 test "a code appears only in the reply to the mailroom" with scenarios {
   with_server(() => {
     (mailroom, since) = (log_in("mailroom").with_header("idempotency-key", "ann"), checkpoint())
