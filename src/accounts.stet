@@ -5,7 +5,7 @@ import server/http { Anyone, NoLimit, Request, Response, SignedIn, Staff }
 import server/members
 import server/verbs { Verbs }
 import ./invitations
-import ./names { name_key }
+import ./names { name_in, name_key }
 import ./state { database, State }
 
 pub fn add_routes(edit router: http.Router<Text>) {
@@ -25,7 +25,7 @@ pub fn add_routes(edit router: http.Router<Text>) {
 // server/members limits these two itself, and a code is too long to guess. Give any other route
 // that lets anyone write a rate limit (`stet doc http.Limit`).
 fn join(_: Anyone<NoLimit>, request: Request) -> Response {
-  (name, code) = (account.text_in(request, "name"), code_in(request))
+  (name, code) = (name_in(request), code_in(request))
 
   // This comes first, or the sign-up's own refusals would tell anyone which names are taken.
   invitations.check_code(database.state(), name, code)

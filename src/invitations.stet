@@ -2,20 +2,19 @@
 import error
 import json
 import sha256
-import server/account
 import server/auth
 import server/http { Request, Response, Staff }
 import server/members
 import server/saved_state { Tx }
 import server/verbs { Verbs }
-import ./names { name_key }
+import ./names { name_in, name_key }
 import ./state { database, Invitation, State }
 
 pub fn add_routes(edit router: http.Router<Text>) { router.write("POST /invitations", invite) }
 
 // A token's text is sealed, so this reply is the only place that the code can go.
 fn invite(caller: Staff<Text>, request: Request) -> Response {
-  name = account.text_in(request, "name")
+  name = name_in(request)
   code = auth.new_token()
   database.write(request, caller, (state, tx) => {
     check_name(tx, name)

@@ -1,5 +1,15 @@
-// When two spellings are the same account's name.
+// Reading an account's name, and telling when two spellings are the same one.
+import error
 import unicode
+import server/account
+import server/http { Request }
+
+// A JSON body or a form that has no readable "name" is refused as for a bad one.
+pub fn name_in(request: Request) -> Text {
+  account.text_in(request, "name") catch error.Error { status: 400 | 415, .. } {
+    fail error.with_field(error.bad_request(code: "bad_name"), "name")
+  }
+}
 
 // Two names have the same key if server/members takes them for the same. It doesn't offer its own
 // key, and `unicode.name_key` differs from it, as by making "Groß" and "Gross" one person.
