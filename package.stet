@@ -8,3 +8,5 @@ limits src/main.stet
   may edit ($DATA or data) including $MORE_DATA
   // A change that called this would be left out of the proofs of the store's rules.
   nobody may use saved_state.Tx.skip_proof
+  // Its invitations make accounts, which src/main.stet's claims on signing up wouldn't see.
+  nobody may use server/password_reset
