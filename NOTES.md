@@ -37,7 +37,7 @@ None.
   refusals. A request with no name at all gets 400 `bad_name`.
 - One network address may make about 600 sign-ups an hour, even with codes.
 - Case doesn't matter in a name, and an account keeps the spelling that it signed up with.
-- Accounts that were made before there were invitations keep working.
+- Accounts from before there were invitations keep working, until they're deleted or removed.
 - Where older data has the mailroom seated in a game, it keeps that hand and can play it.
 - A late joiner's rounds are counted from when they joined.
 - A round that the mailroom calls counts as one of the game's rounds. The next is then at the first

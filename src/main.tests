@@ -867,6 +867,20 @@ test "the mailroom can cancel the code or remove the account of any name" with s
   })
 }
 
+test "a code that's canceled as it's used leaves no account" with scenarios {
+  set_time_limit(120s)
+  with_server(() => {
+    (mailroom, code) = (log_in("mailroom"), code_for("bob"))
+    (signed_up, removed) = simulate(
+      only: [],
+      () => tasks.all(() => send_sign_up("bob", code), () => mailroom.delete("/accounts/bob")),
+    )
+
+    expect removed.status() == 204 and (signed_up.status() == 200 or is_not_invited(signed_up))
+    expect mailroom.delete("/accounts/bob").status() == 404
+  })
+}
+
 test "someone who is removed as they sign up or join is left with nothing" with scenarios {
   set_time_limit(120s)
   with_server(() => {
