@@ -17,6 +17,11 @@ None.
 9. An invitation's code appears only in the reply to the mailroom that asked for it.
 10. Every new player's account comes from an invitation of the mailroom's for that name, and no
     invitation makes two.
+11. A game with a timetable makes a round by itself only at a mail time, or up to ten minutes after
+    one.
+12. While a game is paused, no round is made.
+13. Pausing, resuming or changing the timetable costs nobody a round, and changes no route, address,
+    hold or score.
 
 ## Other rules
 - A round makes one handoff for each parcel, so all of a player's parcels can move together.
@@ -40,11 +45,27 @@ None.
 - Accounts from before there were invitations keep working, until they're deleted or removed.
 - Where older data has the mailroom seated in a game, it keeps that hand and can play it.
 - A late joiner's rounds are counted from when they joined.
-- A round that the mailroom calls counts as one of the game's rounds. The next is then at the first
-  time on the timetable that's at least half an interval away.
-- Rounds that were missed while the server was down are put off: one is made when it's back.
-- If the machine's clock is set back, the next round keeps its date, unless the mailroom calls it.
-- The timetable doesn't pause for nights or weekends.
+- A round that the mailroom calls counts as one of the game's rounds, and may be at any hour.
+- With `round_seconds`, a game's usual times are that far apart from its opening, day and night.
+  After a round or on resuming, the next is at the first that's at least half an interval away.
+  Rounds that were missed while the server was down are put off: one is made when it's back.
+- With a timetable, a mail time is one of its times, by its zone's clocks, on one of its days that
+  isn't closed. A time that the clocks skip has no mail, and one that they repeat counts only the
+  first time.
+- The next round is then at the first mail time that's at least 30 minutes after the game was opened
+  or resumed, or its latest round was made. A round that's made in the minute of its mail time
+  counts as made on the dot, so the schedule holds where a clock change leaves just 30 minutes
+  between two mail times.
+- A round that misses its mail time by more than ten minutes isn't used up. It moves to the first
+  mail time that's at least 30 minutes after the server is back.
+- A new timetable puts the next round at its first mail time that's at least 30 minutes away. One
+  that was due sooner keeps its time, if that's still a mail time. There's no way back to
+  `round_seconds`.
+- A pause lasts through restarts and changes of timetable. Players can still look, address parcels
+  and join.
+- Holds, overuse, entry and the standings count rounds, and not hours.
+- If the machine's clock is set back, the next round keeps its date, unless the mailroom calls it,
+  resumes the game or gives it a timetable.
 - Addressing a parcel to a stranger gets the same refusal as to someone who doesn't exist.
 - Contacts, and the holders who know each, are listed by id.
 - Anyone who's signed in sees every game's standings. The mailroom can't see players' parcels.
