@@ -1,10 +1,13 @@
-// Firms and parcels for tests.
+// Firms, parcels and timetables for tests.
+import json
 import random
+import time
 import ./deal { Deal }
 import ./description { Description }
 import ./firm { Firm, Person, PersonId }
 import ./invention
 import ./parcel { Parcel }
+import ./timetable { NewTimetable, Timetable }
 
 pub fn invented_firm(seed: Int) -> Firm {
   var rng = random.new(seed)
@@ -47,3 +50,16 @@ pub fn corridor_parcel(length: Size) -> Parcel {
 
   Parcel(Deal { chain: List.filled_by(length + 1, id => id), description }, 0)
 }
+
+// A time in 2027, such as "03-24 09:40".
+pub fn utc(text: Str) -> Moment {
+  time.parse("2027-{text.replace(" ", "T")}:00Z") else panic("that isn't a time")
+}
+
+pub fn read_timetable(text: Str) -> Timetable { json.decode<NewTimetable>(text).in_order() }
+
+// London's clocks go forward on 28 March, between the two closed days.
+pub const office_hours_json =
+  `{"zone":"Europe/London","days":["mon","tue","wed","thu","fri"],"times":["10:00","15:00"],"closed":["2027-03-26","2027-03-29"]}`
+
+pub fn office_hours() -> Timetable { read_timetable(office_hours_json) }
