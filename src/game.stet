@@ -1,4 +1,6 @@
 // A game's settings, and how far its mail rounds have got.
+import server/store
+import ./timetable { Timetable }
 
 pub type Name = Text
   where not it.is_blank() and it.char_count() <= 80, "must have 1 to 80 characters"
@@ -13,28 +15,67 @@ pub type Round = Int where 0 <= it <= 200
 // How many handoffs a parcel's shortest chain has.
 pub type ChainLength = Int where 3 <= it <= 5
 
+// What sets the times of a game's rounds.
+pub type Pace = interval(RoundSeconds) | timetable(Timetable)
+
+// The least time that a timetable gives players before a round.
+const notice = 30m
+
+// How late a timetable's round may be made.
+const grace = 10m
+
 pub data Game {
   name: Name,
   chain_lengths: List<ChainLength>,  // Every player gets one parcel for each of these.
-  round_seconds: RoundSeconds,
+  pace: Pace,
   last_round: RoundCount,
   round: Round = 0,  // the latest one that has been made
   next_round_at: Moment,
 } where round <= last_round
 
+pub Game is store.Row {
+  version = 2
+
+  fn upgrade(take old: GameV1) -> Game {
+    Game {
+      name: old.name,
+      chain_lengths: old.chain_lengths,
+      pace: :interval(old.round_seconds),
+      last_round: old.last_round,
+      round: old.round,
+      next_round_at: old.next_round_at,
+    }
+  }
+}
+
+// A game as it was saved before there were timetables.
+data GameV1 {
+  name: Name,
+  chain_lengths: List<ChainLength>,
+  round_seconds: RoundSeconds,
+  last_round: RoundCount,
+  round: Round = 0,
+  next_round_at: Moment,
+} where round <= last_round
+
+pub GameV1 is store.Row
+
 pub fn Game.new(
   name: Name,
   parcels: ParcelCount,
   rounds: RoundCount,
-  round_seconds: RoundSeconds,
+  pace: Pace,
   now: Moment,
 ) -> Game {
   Game {
     name,
     chain_lengths: List.filled_by(parcels, i => 3 + i % 3),
-    round_seconds,
+    pace,
     last_round: rounds,
-    next_round_at: now + Duration.from_seconds(round_seconds),
+    next_round_at: match pace {
+      :interval(seconds) => now + Duration.from_seconds(seconds)
+      :timetable(timetable) => timetable.first_mail_time(now + notice)
+    },
   }
 }
 
@@ -43,25 +84,51 @@ pub fn Game.is_over(self) -> Bool { @round == @last_round }
 // Entry closes halfway, so that nobody is dealt parcels with no time to deliver them.
 pub fn Game.takes_players(self) -> Bool { @round <= @last_round / 2 }
 
-// Moves on by one round, and sets the time of the next. That's the first time on the game's
-// timetable that leaves players at least half of the usual time to choose. So rounds that were
-// missed while the server was down are put off, and not made all at once, and a time that was set
-// by a fast clock is brought back.
+// Moves on by one round, and sets the time of the next.
 pub fn Game.count_round(edit self, now: Moment) {
   require not @is_over()
 
   claim @round == old @round + 1 and @chain_lengths == old @chain_lengths
 
-  // Whatever time was saved, players are neither rushed nor kept waiting, and the timetable doesn't
+  // Whatever time was saved, players are neither rushed nor kept waiting, and the usual times don't
   // drift. A Moment stops at about 18,000 years from 1970, so this keeps clear of that.
-  spec interval = (old @round_seconds) * 1_000_000
-  claim if (now - Moment.epoch()).abs() <= 24h * 365 * 10_000 {
+  claim if old @pace is :interval(seconds) and (now - Moment.epoch()).abs() <= 24h * 365 * 10_000 {
+    interval = seconds * 1_000_000
     interval / 2 <= (@next_round_at - now).micros() < interval * 3 / 2
       and (@next_round_at - old @next_round_at).micros() % interval == 0
   }
 
+  // A round is always made a moment after its mail time. That mustn't cost it the next one, which
+  // can be just 30 minutes later when the clocks go forward.
+  is_on_the_dot = @pace is :timetable(_) and @next_round_at <= now < @next_round_at + 1m
   @round += 1
-  length = Duration.from_seconds(@round_seconds)
-  shortfall = now + length / 2 - @next_round_at
-  @next_round_at += length * shortfall.micros().ceil_div(length.micros())
+  @reschedule(if is_on_the_dot { @next_round_at } else { now })
+}
+
+// Sets the next round for the first of the game's times that leaves players long enough to choose.
+// So rounds that were missed while the server was down aren't made all at once, and a time that was
+// set by a fast clock is brought back.
+pub fn Game.reschedule(edit self, now: Moment) {
+  @next_round_at = match @pace {
+    :interval(seconds) => {
+      length = Duration.from_seconds(seconds)
+      shortfall = now + length / 2 - @next_round_at
+      @next_round_at + length * shortfall.micros().ceil_div(length.micros())
+    }
+    :timetable(timetable) => timetable.first_mail_time(now + notice)
+  }
+}
+
+// Whether the game may make its next round now, without being called.
+pub fn Game.is_due(self, now: Moment) -> Bool {
+  not @is_over() and @next_round_at <= now and match @pace {
+    :interval(_) => true
+    :timetable(timetable) => @can_keep_time(timetable, now)
+  }
+}
+
+// Whether this timetable allows the next round at the time that's saved. That may have passed, or
+// have been worked out by a release with older rules for the zone's clocks.
+fn Game.can_keep_time(self, timetable: Timetable, now: Moment) -> Bool {
+  now <= @next_round_at + grace and timetable.is_mail_time(@next_round_at)
 }

@@ -1,17 +1,19 @@
+import ./sample { office_hours, read_timetable, utc }
+
 const start = Moment.epoch()
 
 // Returns when the next round is due, if an hourly game's first is made at this time.
 fn due_after_round_at(time: Duration) -> Duration {
-  var game = Game("Spring post", 3, 20, 3600, start)
+  var game = Game("Spring post", 3, 20, :interval(3600), start)
   game.count_round(start + time)
   game.next_round_at - start
 }
 
-test "a late round doesn't shift the timetable" {
+test "a late round doesn't shift the usual times" {
   expect due_after_round_at(each(1h, 61m, 90m)) == 2h
 }
 
-test "an extra round leaves the timetable alone, unless the next is too close" {
+test "an extra round leaves the usual times alone, unless the next is too close" {
   expect due_after_round_at(each(0s, 30m)) == 1h
   expect due_after_round_at(31m) == 2h
 }
@@ -19,4 +21,49 @@ test "an extra round leaves the timetable alone, unless the next is too close" {
 test "rounds that were missed are put off" {
   expect due_after_round_at(91m) == 3h
   expect due_after_round_at(100_000h + 10m) == 100_001h
+}
+
+fn office_game(opened: Moment) -> Game {
+  Game("Spring post", 3, 20, :timetable(office_hours()), opened)
+}
+
+test "a timetable leaves at least 30 minutes after the opening, and after a round" {
+  expect office_game(utc("03-24 09:30")).next_round_at == utc("03-24 10:00")
+  expect office_game(utc("03-24 09:30") + 1ms).next_round_at == utc("03-24 15:00")
+
+  for (made, next) in [
+    (utc("03-24 09:30"), "03-24 10:00"),
+    (utc("03-24 09:30") + 1ms, "03-24 15:00"),
+    (utc("03-24 10:10"), "03-24 15:00"),
+    (utc("03-27 03:00"), "03-30 09:00"),
+  ] {
+    var game = office_game(utc("03-24 09:00"))
+    game.count_round(made)
+    expect game.next_round_at == utc(next)
+  }
+}
+
+// Returns the next round's time, if one is made this late just before London's clocks go forward.
+fn due_after_clock_change(time: Str, late: Duration) -> Moment {
+  nights = `{"zone":"Europe/London","days":["sun"],"times":["TIME","02:00"]}`.replace("TIME", time)
+  var game = Game("Night post", 3, 20, :timetable(read_timetable(nights)), utc("03-27 12:00"))
+  game.count_round(game.next_round_at + late)
+  game.next_round_at
+}
+
+test "a mail time that a clock change brings within 30 minutes of a round is passed over" {
+  expect due_after_clock_change("00:30", each(0s, 1ms, 59s)) == utc("03-28 01:00")
+  expect due_after_clock_change("00:30", 1m) == utc("04-03 23:30")
+  expect due_after_clock_change("00:31", 0s) == utc("04-03 23:31")
+}
+
+test "a timetable's round is due from its mail time until ten minutes after" {
+  (game, at) = (office_game(utc("03-24 09:00")), utc("03-24 10:00"))
+  expect game.is_due(at + each(0s, 10m))
+  expect not game.is_due(at + each(-1ms, 10m + 1ms, 5h))
+}
+
+test "a round isn't due at a saved time that's no longer a mail time" {
+  game = Game { ..office_game(utc("03-24 09:00")), next_round_at: utc("03-24 11:00") }
+  expect not game.is_due(utc("03-24 11:00"))
 }

@@ -4,10 +4,11 @@ import json { Json }
 import random
 import server/http { Created, Reply, Request, Response, SignedIn, Staff }
 import server/verbs { Verbs }
-import ./game { Game, Name, ParcelCount, RoundCount, RoundSeconds }
+import ./game { Game, Name, Pace, ParcelCount, RoundCount, RoundSeconds }
 import ./invention { invent_firm }
 import ./rounds { make_round }
 import ./state { database }
+import ./timetable { NewTimetable, Timetable }
 import ./traffic { Traffic }
 
 pub fn add_routes(edit router: http.Router<Text>) {
@@ -24,7 +25,8 @@ data GameView {
   takes_players: Bool,
   round: Int,
   rounds: Int,
-  round_seconds: Int,
+  round_seconds: Int?,
+  timetable: Timetable?,
   next_round_at: Moment?,
 }
 
@@ -38,7 +40,8 @@ fn view_game(id: Str, game: Game) -> GameView {
     takes_players: game.takes_players(),
     round: game.round,
     rounds: game.last_round,
-    round_seconds: game.round_seconds,
+    round_seconds: if game.pace is :interval(seconds) { seconds } else { none },
+    timetable: if game.pace is :timetable(timetable) { timetable } else { none },
     next_round_at: if game.is_over() { none } else { game.next_round_at },
   }
 }
@@ -52,14 +55,27 @@ fn list_games(_: SignedIn<Text>, request: Request) -> Games {
   })
 }
 
-data NewGame is Json {
+data NewGame {
   name: Name,
   parcels: ParcelCount = 3,
   rounds: RoundCount = 60,
-  round_seconds: RoundSeconds = 12 * 60 * 60,
+  round_seconds: RoundSeconds?,
+  timetable: NewTimetable?,
+}
+
+NewGame is Json { null_is_none = false }
+
+fn NewGame.pace(self) -> Pace {
+  timetable = @timetable else return :interval(@round_seconds else (12 * 60 * 60))
+  if @round_seconds is not none {
+    fail error.bad_request("a game can't have both a timetable and round_seconds")
+  }
+
+  :timetable(timetable.in_order())
 }
 
 fn open_game(caller: Staff<Text>, request: Request, new: NewGame) -> Response {
+  pace = new.pace()
   seed = Random.bytes(8).load_le64(0)
   firm = request.compute(() => {
     var rng = random.new(seed)
@@ -68,7 +84,7 @@ fn open_game(caller: Staff<Text>, request: Request, new: NewGame) -> Response {
 
   database.write(request, caller, (state, tx) => {
     id = tx.new_id()
-    game = Game(new.name, new.parcels, new.rounds, new.round_seconds, tx.now)
+    game = Game(new.name, new.parcels, new.rounds, pace, tx.now)
     state.games.insert(id, game)
     state.firms.insert(id, firm)
     state.traffic.insert(id, Traffic {})

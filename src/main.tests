@@ -7,11 +7,12 @@ import server/request_search
 import server/two_worlds
 import server/scenarios {
   Reply, TestClient, anonymous, as_user, becomes_true, checkpoint, count_writes_containing, day,
-  move_clock, power_loss, start, stored_rows, wait,
+  move_clock, power_loss, set_disk_fault, start, stored_rows, wait,
 }
 import ./bot
 import ./firm { PersonId }
 import ./rigged { Plan }
+import ./sample { office_hours_json, utc }
 import ./standings { Standing }
 import ./views { ParcelView }
 
@@ -130,6 +131,8 @@ test "a game's settings have to be in range" with scenarios {
       `{"name":"a","rounds":201}`,
       `{"name":"a","round_seconds":0}`,
       `{"name":"a","round_seconds":604801}`,
+      `{"name":"a","round_seconds":null}`,
+      `{"name":"a","timetable":null}`,
     ] {
       expect mailroom.post("/games", body).status() == 400
     }
@@ -443,7 +446,7 @@ test "a late joiner's rounds count from when they joined" with scenarios {
 
 fn newest_round(player: TestClient) -> Int { player.get("/games").int_at("games.0.round") }
 
-test "rounds come by the timetable until the game is over" with scenarios {
+test "rounds come at their usual times until the game is over" with scenarios {
   with_server(() => {
     game = open_game(log_in("mailroom"))
     ann = join(game, "ann")
@@ -471,7 +474,7 @@ test "an outage doesn't use up a game's rounds" with scenarios {
   })
 }
 
-test "after the clock has been a week fast, calling a round restarts the timetable" with scenarios {
+test "after the clock has been a week fast, calling a round restarts the game" with scenarios {
   with_server(() => {
     mailroom = log_in("mailroom")
     game = open_game(mailroom)
@@ -483,6 +486,114 @@ test "after the clock has been a week fast, calling a round restarts the timetab
     expect call_round(mailroom, game, 2).text_at("next_round_at").starts_with("2027-03-01T10:00")
     wait(1h)
     expect newest_round(mailroom) == 3
+  })
+}
+
+// Lets time pass until this time in 2027.
+fn wait_until(time: Str) { wait(utc(time) - Clock.now()) }
+
+// The server is down from now until this time, and then has a moment to catch up.
+fn go_down_until(time: Str) {
+  power_loss()
+  wait_until(time)
+  start([])
+  wait(5s)
+}
+
+fn send_timetabled_game(mailroom: TestClient, timetable: Str) -> Reply {
+  mailroom.post(
+    "/games",
+    `{"name":"Spring post","rounds":20,"timetable":_}`.replace("_", timetable),
+  )
+}
+
+fn open_office_game(mailroom: TestClient) -> Text {
+  "/games/{send_timetabled_game(mailroom, office_hours_json).text_at("id")}"
+}
+
+// The newest game's latest round, and the time of its next.
+fn progress(client: TestClient) -> (Int, Moment?) {
+  games = client.get("/games")
+  (games.int_at("games.0.round"), json.decode<Moment?>(games.json_at("games.0.next_round_at")))
+}
+
+const bad_timetables: List<Text> = [
+  `{"zone":"Mars/Olympus","days":["mon"],"times":["10:00"]}`,
+  `{"zone":"UTC","days":[],"times":["10:00"]}`,
+  `{"zone":"UTC","days":["mon","mon"],"times":["10:00"]}`,
+  `{"zone":"UTC","days":["mon"],"times":["24:00"]}`,
+  `{"zone":"UTC","days":["mon"],"times":["10:00","10:59"]}`,
+  `{"zone":"UTC","days":["mon"],"times":["00:15","23:45"]}`,
+  `{"zone":"UTC","days":["mon"],"times":["10:00"],"closed":["2027-02-30"]}`,
+  `{"zone":"UTC","days":["mon"],"times":["10:00"],"closed":null}`,
+  `{"zone":"UTC","days":["mon"],"times":["10:00"],"open":[]}`,
+  `{"days":["mon"],"times":["10:00"]}`,
+]
+
+const close_times = `{"zone":"UTC","days":["mon"],"times":["10:00","11:00"]}`
+
+test "a game isn't opened with a bad timetable, or with round_seconds as well" with scenarios {
+  with_server(() => {
+    mailroom = log_in("mailroom")
+    for timetable in bad_timetables + ["{close_times},\"round_seconds\":43200"] {
+      expect send_timetabled_game(mailroom, timetable).status() == 400
+    }
+
+    expect stored_rows("games").is_empty()
+    expect send_timetabled_game(mailroom, close_times).status() == 201
+  })
+}
+
+test "a timetable keeps to its zone's clocks" with scenarios {
+  with_server(() => {
+    sundays = `{"zone":"Europe/London","days":["sun"],"times":["01:30"]}`
+    go_down_until("03-24 12:00")
+    expect send_timetabled_game(log_in("mailroom"), sundays).json_at("timetable.closed") == "[]"
+    expect progress(log_in("mailroom")) == (0, utc("04-04 00:30"))
+
+    go_down_until("06-01 12:00")
+    mondays = `{"zone":"Pacific/Auckland","days":["mon"],"times":["09:00"]}`
+    _ = send_timetabled_game(log_in("mailroom"), mondays)
+    expect progress(log_in("mailroom")) == (0, utc("06-06 21:00"))
+
+    go_down_until("10-27 12:00")
+    mailroom = log_in("mailroom")
+    _ = send_timetabled_game(mailroom, sundays)
+    expect progress(mailroom) == (0, utc("10-31 00:30"))
+    wait_until("10-31 00:29")
+    wait_until("10-31 00:31")
+    expect progress(mailroom) == (1, utc("11-07 01:30"))
+  })
+}
+
+test "a round that's missed by over ten minutes waits for another mail time" with scenarios {
+  (back, round, next) = each(
+    ("03-01 10:09", 1, "03-01 15:00"),
+    ("03-01 10:11", 0, "03-01 15:00"),
+    ("03-01 14:31", 0, "03-02 10:00"),
+    ("03-01 15:05", 0, "03-02 10:00"),
+    ("03-06 10:00", 0, "03-08 10:00"),
+  )
+
+  with_server(() => {
+    game = open_office_game(log_in("mailroom"))
+    ann = join(game, "ann")
+    to = address_to_first(ann, game, 1)
+    go_down_until(back)
+    expect progress(ann) == (round, utc(next))
+    expect (holders(ann, game)[0] == to) == (round == 1)
+  })
+}
+
+test "a round that a full disk holds up isn't made out of hours" with scenarios {
+  with_server(() => {
+    mailroom = log_in("mailroom")
+    _ = open_office_game(mailroom)
+    set_disk_fault(:full)
+    wait_until("03-01 10:20")
+    set_disk_fault(:ok)
+    wait(5m)
+    expect progress(mailroom) == (0, utc("03-01 15:00"))
   })
 }
 
@@ -906,6 +1017,7 @@ test "someone who is removed as they sign up or join is left with nothing" with 
 // The next two tests find each route by themselves.
 fn set_up_player(name: Str) -> Customer {
   (player, mailroom) = (sign_up(name), log_in("mailroom"))
+  _ = open_office_game(mailroom)
   game = open_game(mailroom)
   _ = invite(mailroom, "{name}_colleague")
   _ = invite(mailroom, "{name}_leaver")

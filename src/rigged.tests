@@ -44,7 +44,11 @@ fn save_firm(caller: Staff<Text>, request: Request, plan: Plan) -> Response {
   database.write(request, caller, (state, tx) => {
     var firm = small_firm(plan.floors.size, plan.links)
     for id, floor in plan.floors { firm.people[id].floor = floor }
-    state.games.insert("rigged", Game { ..Game("Rigged", 2, 20, 3600, tx.now), chain_lengths: [3] })
+    state.games.insert("rigged", Game {
+      ..Game("Rigged", 2, 20, :interval(3600), tx.now),
+      chain_lengths: [3],
+    })
+
     state.firms.insert("rigged", Frozen.of(firm))
     state.traffic.insert("rigged", Traffic {})
     http.empty(204)

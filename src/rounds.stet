@@ -10,8 +10,16 @@ import ./traffic { Traffic }
 
 pub fn keep_timetables(edit router: http.Router<Text>) {
   router.background(() => {
-    jobs.when_due(database, state => state.games.times(it => it.next_round), make_round)
+    jobs.when_due(database, state => state.games.times(it => it.next_round), make_or_put_off)
   })
+}
+
+// A round that has missed its mail time isn't used up, but waits for another.
+fn make_or_put_off(edit state: State, edit tx: Tx, game_id: Str) {
+  var game = state.games.get(game_id) else panic("only a game that exists has a time")
+  if game.is_due(tx.now) { return make_round(edit state, edit tx, game_id) }
+  game.reschedule(tx.now)
+  state.games.put(game_id, game)
 }
 
 // Makes a game's next round, for every player at once.

@@ -59,7 +59,6 @@ pub fn utc(text: Str) -> Moment {
 pub fn read_timetable(text: Str) -> Timetable { json.decode<NewTimetable>(text).in_order() }
 
 // London's clocks go forward on 28 March, between the two closed days.
-pub const office_hours_json =
-  `{"zone":"Europe/London","days":["mon","tue","wed","thu","fri"],"times":["10:00","15:00"],"closed":["2027-03-26","2027-03-29"]}`
+pub const office_hours_json = `{"zone":"Europe/London","days":["mon","tue","wed","thu","fri"],"times":["10:00","15:00"],"closed":["2027-03-26","2027-03-29"]}`
 
 pub fn office_hours() -> Timetable { read_timetable(office_hours_json) }

@@ -209,6 +209,18 @@ pub State is saved_state.Stored {
       is_due or tx.role >= mailroom_role,
     )
 
+    keeps_hours = games.all_changes(before.games, (_, was, game) => {
+      (earlier, later) = (was else return true, game else return true)
+      :timetable(timetable) = earlier.pace else return true
+      later.round == earlier.round
+        or (timetable.is_mail_time(earlier.next_round_at) and tx.now <= earlier.next_round_at + 10m)
+    })
+
+    tx.guard_rule(
+      "only the mailroom makes a round outside a timetable's mail times",
+      keeps_hours or tx.role >= mailroom_role,
+    )
+
     follows_rounds = traffic.all_changes(before.traffic, (id, _, _) => {
       before.games.get(id)?.round != games.get(id)?.round
     })

@@ -3,7 +3,7 @@
 import sha256
 import ./deal { Deal }
 import ./firm { PersonId }
-import ./sample { corridor, corridor_parcel, small_firm }
+import ./sample { corridor, corridor_parcel, office_hours, small_firm, utc }
 
 // Returns the rule that this user would break by making this edit.
 fn broken_rule(before: State, user_id: Str, make_edit: fn(edit State)) -> Text? {
@@ -21,7 +21,7 @@ fn broken_rule_at(now: Moment, before: State, user_id: Str, make_edit: fn(edit S
 const first_round_at = Moment.epoch() + 60s
 
 fn add_game(edit state: State, id: Str) {
-  state.games.insert(id, Game("Spring post", 2, 20, 60, Moment.epoch()))
+  state.games.insert(id, Game("Spring post", 2, 20, :interval(60), Moment.epoch()))
 }
 
 fn invite(edit state: State, name: Str, code: Str) {
@@ -269,6 +269,22 @@ test "only the mailroom changes a game before its next round is due" {
   expect broken_rule_at(early, before, user, state => {
     _ = state.games.update("g", game => { game.next_round_at = early })
   }) == rule
+}
+
+test "only the mailroom makes a round outside a timetable's mail times" {
+  rule = "only the mailroom makes a round outside a timetable's mail times"
+  var before = State {}
+  before.games.insert(
+    "g",
+    Game("Spring post", 2, 20, :timetable(office_hours()), utc("03-24 09:00")),
+  )
+  (in_time, late) = (utc("03-24 10:10"), utc("03-24 10:10") + 1ms)
+  expect broken_rule_at(in_time, before, "", state => set_round(edit state, 1)) is none
+  expect broken_rule_at(late, before, "", state => set_round(edit state, 1)) == rule
+  expect broken_rule_at(late, before, "mailroom", state => set_round(edit state, 1)) is none
+
+  _ = before.games.update("g", game => { game.next_round_at = late })
+  expect broken_rule_at(late, before, "", state => set_round(edit state, 1)) == rule
 }
 
 test "a game's traffic only changes in a round" {

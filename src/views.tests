@@ -12,7 +12,7 @@ fn parcel_through(people: [PersonId]) -> Parcel {
 }
 
 fn view_at(round: Int, parcel: Parcel) -> ParcelView {
-  game = Game { ..Game("Spring post", 2, 20, 60, Moment.epoch()), round }
+  game = Game { ..Game("Spring post", 2, 20, :interval(60), Moment.epoch()), round }
   view_parcel(game, corridor(6), Traffic {}, 1, parcel)
 }
 
