@@ -132,3 +132,17 @@ pub fn Game.is_due(self, now: Moment) -> Bool {
 fn Game.can_keep_time(self, timetable: Timetable, now: Moment) -> Bool {
   now <= @next_round_at + grace and timetable.is_mail_time(@next_round_at)
 }
+
+pub data ScheduledRound { round: Round, at: Moment }
+
+// The rounds to come, up to this one, as they'll fall if nothing intervenes.
+pub fn Game.schedule(self, through: Int) -> List<ScheduledRound> {
+  var game = copy self, rounds = List<ScheduledRound>()
+  while not game.is_over() and game.round < through {
+    at = game.next_round_at
+    game.count_round(at)
+    rounds.push(ScheduledRound { round: game.round, at })
+  }
+
+  rounds
+}

@@ -1,10 +1,11 @@
 // The routes by which the mailroom hosts games, and players find them.
 import error
+import format { Flat }
 import json { Json }
 import random
 import server/http { Created, Reply, Request, Response, SignedIn, Staff }
 import server/verbs { Verbs }
-import ./game { Game, Name, Pace, ParcelCount, RoundCount, RoundSeconds }
+import ./game { Game, Name, Pace, ParcelCount, RoundCount, RoundSeconds, ScheduledRound }
 import ./invention { invent_firm }
 import ./rounds { make_round }
 import ./state { database }
@@ -13,6 +14,7 @@ import ./traffic { Traffic }
 
 pub fn add_routes(edit router: http.Router<Text>) {
   router.read("GET /games", list_games)
+  router.read("GET /games/:game_id", show_game)
   router.write("POST /games", open_game)
   router.write("DELETE /games/:game_id", remove_game)
   router.write("POST /games/:game_id/rounds", call_round)
@@ -52,6 +54,18 @@ data Games is Json { games: List<GameView> }
 fn list_games(_: SignedIn<Text>, request: Request) -> Games {
   database.read(request, state => Games {
     games: state.games.all().reversed().to_list().map(((id, game)) => view_game(id, game)),
+  })
+}
+
+data GameWithSchedule is Json { game: Flat<GameView>, schedule: List<ScheduledRound> }
+
+fn show_game(_: SignedIn<Text>, request: Request, game_id: Str) -> GameWithSchedule {
+  database.read(request, state => {
+    game = error.found(state.games.get(game_id))
+    GameWithSchedule {
+      game: Flat(view_game(game_id, game)),
+      schedule: game.schedule(game.last_round),
+    }
   })
 }
 

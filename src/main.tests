@@ -517,6 +517,55 @@ fn progress(client: TestClient) -> (Int, Moment?) {
   (games.int_at("games.0.round"), json.decode<Moment?>(games.json_at("games.0.next_round_at")))
 }
 
+data Scheduled is json.Json { round: Int, at: Moment }
+
+fn schedule(client: TestClient, game: Str) -> List<Scheduled> {
+  json.decode<List<Scheduled>>(client.get(game).json_at("schedule"))
+}
+
+fn scheduled_at(client: TestClient, game: Str, round: Int) -> Moment? {
+  schedule(client, game).first_where(it => it.round == round)?.at
+}
+
+test "anyone who's signed in sees a game's schedule, until it's over" with scenarios {
+  with_server(() => {
+    (mailroom, ann) = (log_in("mailroom"), sign_up("ann"))
+    game = open_game(mailroom)
+    expect anonymous().get(game).status() == 401 and ann.get("/games/none").status() == 404
+
+    shown = ann.get(game)
+    expect shown.int_at("round_seconds") == 3600 and shown.json_at("timetable") == "null"
+    expect shown.body.starts_with(ann.get("/games").json_at("games.0").trim_suffix("}"))
+
+    first = json.decode<Moment>(shown.json_at("next_round_at"))
+    expect schedule(ann, game)
+      == List.filled_by(20, at => Scheduled { round: at + 1, at: first + 1h * at })
+
+    for round in 1..20 { _ = call_round(mailroom, game, round) }
+    expect schedule(ann, game) == [Scheduled { round: 20, at: first }]
+    _ = call_round(mailroom, game, 20)
+    expect schedule(ann, game).is_empty()
+  })
+}
+
+test "left alone, a game makes each round when its schedule said" with scenarios {
+  // On 28 March, the clocks bring these two times within 30 minutes of each other.
+  nights = `{"zone":"Europe/London","days":["sat","sun","mon"],"times":["00:30","02:00"]}`
+  with_server(() => {
+    go_down_until("03-24 09:40")
+    game = "/games/{send_timetabled_game(log_in("mailroom"), nights).text_at("id")}"
+    ann = sign_up("ann")
+    planned = schedule(ann, game)
+    expect planned[2].at == utc("03-28 00:30") and planned[3].at == utc("03-28 01:00")
+    for at, next in planned[..6] {
+      wait(next.at - 5s - Clock.now())
+      expect schedule(ann, game) == planned[at..]
+      wait(10s)
+      expect newest_round(ann) == next.round
+    }
+  })
+}
+
 const bad_timetables: List<Text> = [
   `{"zone":"Mars/Olympus","days":["mon"],"times":["10:00"]}`,
   `{"zone":"UTC","days":[],"times":["10:00"]}`,
@@ -1042,9 +1091,11 @@ fn set_up_player(name: Str) -> Customer {
 test "each route keeps players apart" with scenarios {
   set_time_limit(5m)
 
-  // Anyone may find any game, follow its standings and join it. A code works for whoever has it.
+  // Anyone may find any game, follow its schedule and standings and join it. A code works for
+  // whoever has it.
   access_test.run(with_server, set_up_player, [
     :shared("/games"),
+    :shared("GET /games/:game_id"),
     :shared("GET /games/:game_id/standings"),
     :shared_input("/games/*", "game_id"),
     :shared_input("POST /join", "code"),
