@@ -146,3 +146,9 @@ pub fn Game.schedule(self, through: Int) -> List<ScheduledRound> {
 
   rounds
 }
+
+// The scheduled time of the first round to come that isn't before this one.
+pub fn Game.first_time_from(self, round: Int) -> Moment? {
+  if round > @last_round { return none }
+  @schedule(max(round, @round + 1)).last()?.at
+}

@@ -64,6 +64,7 @@ pub data ParcelView {
   shortest_handoffs: Int,
   holder: Card,
   ready_in_round: Int?,
+  ready_at: Moment?,
   addressed_to: PersonId?,
   acquaintances: List<Acquaintance>,
   route: List<StopView>,
@@ -129,6 +130,7 @@ pub fn view_parcel(
     shortest_handoffs: parcel.shortest_length(),
     holder: card(firm, parcel.holder()),
     ready_in_round: if is_traveling { parcel.stop().ready_round() } else { none },
+    ready_at: if is_traveling { game.first_time_from(parcel.stop().ready_round()) } else { none },
     addressed_to: if is_traveling { parcel.next } else { none },
     acquaintances: if is_traveling { acquaintances(firm, traffic, parcel.holder()) } else { [] },
     route: parcel.route.map(stop => StopView {

@@ -38,6 +38,30 @@ test "a parcel that never arrives keeps its secret" {
   expect not json.encode(view).contains("Person 3")
 }
 
+// Returns how long until a parcel is ready, if it reached someone who holds it for two rounds.
+fn time_until_ready(arrived: Int, round: Int) -> Duration? {
+  var firm = corridor(6), parcel = corridor_parcel(3)
+  firm.people[1].busyness = 2
+  parcel.address(firm, 1)
+  expect parcel.carry(firm, Traffic {}, arrived)
+
+  game = Game { ..Game("Spring post", 2, 20, :interval(60), Moment.epoch()), round }
+  view_parcel(game, firm, Traffic {}, 1, parcel).ready_at.map(at => at - Moment.epoch())
+}
+
+test "a parcel is ready at the first round to come in which it could move" {
+  expect time_until_ready(arrived: 1, round: 1) == 3m
+  expect time_until_ready(arrived: 1, round: 2) == 2m
+  expect time_until_ready(arrived: 1, round: each(3, 4, 19)) == 1m
+  expect time_until_ready(arrived: 17, round: 17) == 3m
+}
+
+test "a parcel has no time if it has arrived, or if the game ends first" {
+  expect view_at(5, parcel_through([1, 2, 3])).ready_at is none
+  expect time_until_ready(arrived: 18, round: each(18, 19)) is none
+  expect time_until_ready(arrived: 1, round: 20) is none
+}
+
 test "contacts are kept after a parcel has moved on" {
   found = contacts(corridor(6), [corridor_parcel(3), parcel_through([1, 2, 1, 0])])
   expect found.map(contact => (contact.person.id, contact.known_by))
