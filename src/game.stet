@@ -119,6 +119,12 @@ pub fn Game.reschedule(edit self, now: Moment) {
   }
 }
 
+// A round that's too close to be moved keeps its time, if the new timetable has that time too.
+pub fn Game.set_timetable(edit self, timetable: Timetable, now: Moment) {
+  @pace = :timetable(timetable)
+  if not (@next_round_at < now + notice and @can_keep_time(timetable, now)) { @reschedule(now) }
+}
+
 // Whether the game may make its next round now, without being called.
 pub fn Game.is_due(self, now: Moment) -> Bool {
   not @is_over() and @next_round_at <= now and match @pace {

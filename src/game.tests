@@ -67,3 +67,28 @@ test "a round isn't due at a saved time that's no longer a mail time" {
   game = Game { ..office_game(utc("03-24 09:00")), next_round_at: utc("03-24 11:00") }
   expect not game.is_due(utc("03-24 11:00"))
 }
+
+// Returns when a round that was due at 10:00 is due, once the game is given these times.
+fn due_after_new_times(times: Str, now: Str) -> Moment {
+  timetable = read_timetable(`{"zone":"UTC","days":["wed"],"times":_}`.replace("_", times))
+  pace: Pace = each(Pace.interval(3600), Pace.timetable(office_hours()))
+  var game = Game("Spring post", 3, 20, pace, utc("03-24 09:00"))
+  game.set_timetable(timetable, utc("03-24 {now}"))
+  game.next_round_at
+}
+
+test "a new timetable keeps a round that's close, if it's still at a mail time" {
+  expect due_after_new_times(`["10:00","12:00"]`, each("09:31", "10:00", "10:10"))
+    == utc("03-24 10:00")
+}
+
+test "otherwise it moves the round to its first mail time that's 30 minutes away" {
+  (times, now, due) = each(
+    (`["10:01","12:00"]`, "09:31", "03-24 10:01"),
+    (`["10:01","12:00"]`, "09:32", "03-24 12:00"),
+    (`["09:00","10:00"]`, "08:30", "03-24 09:00"),
+    (`["10:00","12:00"]`, "10:11", "03-24 12:00"),
+  )
+
+  expect due_after_new_times(times, now) == utc(due)
+}

@@ -8,7 +8,7 @@ import server/verbs { Verbs }
 import ./game { Game, Name, Pace, ParcelCount, RoundCount, RoundSeconds, ScheduledRound }
 import ./invention { invent_firm }
 import ./rounds { make_round }
-import ./state { database }
+import ./state { database, State }
 import ./timetable { NewTimetable, Timetable }
 import ./traffic { Traffic }
 
@@ -18,6 +18,7 @@ pub fn add_routes(edit router: http.Router<Text>) {
   router.write("POST /games", open_game)
   router.write("DELETE /games/:game_id", remove_game)
   router.write("POST /games/:game_id/rounds", call_round)
+  router.write("PUT /games/:game_id/timetable", set_timetable)
 }
 
 data GameView {
@@ -114,18 +115,37 @@ fn remove_game(caller: Staff<Text>, request: Request, game_id: Str) -> Response 
   })
 }
 
+fn unfinished_game(state: State, game_id: Str) -> Game {
+  game = error.found(state.games.get(game_id))
+  if game.is_over() { fail error.conflict("this game is over", code: "game_over") }
+  game
+}
+
 // The round's number is sent so that two clerks, or a clerk and the timetable, can't both make it.
 data NewRound is Json { round: Int }
 
 fn call_round(caller: Staff<Text>, request: Request, game_id: Str, new: NewRound) -> Response {
   database.write(request, caller, (state, tx) => {
-    game = error.found(state.games.get(game_id))
-    if game.is_over() { fail error.conflict("this game is over", code: "game_over") }
+    game = unfinished_game(state, game_id)
     if new.round != game.round + 1 {
       fail error.conflict("the next round is {game.round + 1}", code: "wrong_round")
     }
 
     make_round(edit state, edit tx, game_id)
     Created(view_game(game_id, error.found(state.games.get(game_id)))).respond()
+  })
+}
+
+fn set_timetable(
+  caller: Staff<Text>,
+  request: Request,
+  game_id: Str,
+  new: NewTimetable,
+) -> Response {
+  database.write(request, caller, (state, tx) => {
+    var game = unfinished_game(state, game_id)
+    game.set_timetable(new.in_order(), tx.now)
+    state.games.put(game_id, game)
+    http.json_of(200, view_game(game_id, game))
   })
 }

@@ -41,6 +41,7 @@ claim never uses saved_state.Database.write except [
   hosting.call_round,
   hosting.open_game,
   hosting.remove_game,
+  hosting.set_timetable,
   invitations.invite,
 ]
 

@@ -366,7 +366,10 @@ test "no reply depends on a recipient, a chain or anyone whom Ann hasn't uncover
     expect holders(ann, game) == [1]
     for to in 0..10 { _ = address(ann, game, 1, to) }
     expect ann.post("{game}/players", "").text_at("error") == "already_joined"
-    for outsider in [ann, mailroom, anonymous()] { _ = invite(outsider, "cy") }
+    for outsider in [ann, mailroom, anonymous()] {
+      _ = invite(outsider, "cy")
+      _ = outsider.put("{game}/timetable", office_hours_json)
+    }
   })
 }
 
@@ -590,6 +593,28 @@ test "a game isn't opened with a bad timetable, or with round_seconds as well" w
 
     expect stored_rows("games").is_empty()
     expect send_timetabled_game(mailroom, close_times).status() == 201
+  })
+}
+
+test "only the mailroom replaces a timetable, with a good one, while the game lasts"
+    with scenarios {
+  with_server(() => {
+    (mailroom, ann) = (log_in("mailroom"), sign_up("ann"))
+    game = open_office_game(mailroom)
+    (path, before) = ("{game}/timetable", ann.get(game).body)
+    for timetable in bad_timetables { expect mailroom.put(path, timetable).status() == 400 }
+    expect anonymous().put(path, close_times).status() == 401
+    expect ann.put(path, close_times).status() == 403
+    expect mailroom.put("/games/none/timetable", close_times).status() == 404
+    expect ann.get(game).body == before
+
+    replaced = mailroom.put(path, close_times)
+    expect replaced.status() == 200 and replaced.body == ann.get("/games").json_at("games.0")
+    expect replaced.json_at("timetable.times") == `["10:00","11:00"]`
+
+    for round in 1..=20 { _ = call_round(mailroom, game, round) }
+    refusal = mailroom.put(path, close_times)
+    expect refusal.status() == 409 and refusal.text_at("error") == "game_over"
   })
 }
 
@@ -1066,7 +1091,7 @@ test "someone who is removed as they sign up or join is left with nothing" with 
 // The next two tests find each route by themselves.
 fn set_up_player(name: Str) -> Customer {
   (player, mailroom) = (sign_up(name), log_in("mailroom"))
-  _ = open_office_game(mailroom)
+  _ = mailroom.put("{open_office_game(mailroom)}/timetable", office_hours_json)
   game = open_game(mailroom)
   _ = invite(mailroom, "{name}_colleague")
   _ = invite(mailroom, "{name}_leaver")
@@ -1082,6 +1107,7 @@ fn set_up_player(name: Str) -> Customer {
       "POST /games",
       "DELETE /games/:game_id",
       "POST /games/:game_id/rounds",
+      "PUT /games/:game_id/timetable",
       "POST /invitations",
       "DELETE /accounts/:name",
     ],

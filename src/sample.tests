@@ -56,7 +56,9 @@ pub fn utc(text: Str) -> Moment {
   time.parse("2027-{text.replace(" ", "T")}:00Z") else panic("that isn't a time")
 }
 
-pub fn read_timetable(text: Str) -> Timetable { json.decode<NewTimetable>(text).in_order() }
+pub fn read_timetable(text: Str) -> Timetable {
+  json.try_decode<NewTimetable>(text)?.in_order() else panic("that isn't a timetable")
+}
 
 // London's clocks go forward on 28 March, between the two closed days.
 pub const office_hours_json = `{"zone":"Europe/London","days":["mon","tue","wed","thu","fri"],"times":["10:00","15:00"],"closed":["2027-03-26","2027-03-29"]}`

@@ -221,6 +221,27 @@ pub State is saved_state.Stored {
       keeps_hours or tx.role >= mailroom_role,
     )
 
+    has_same_timing = games.all_changes(before.games, (_, was, game) => {
+      (earlier, later) = (was else return true, game else return true)
+      later.pace == earlier.pace
+    })
+
+    tx.guard_rule(
+      "only the mailroom changes a game's timing",
+      has_same_timing or tx.role >= mailroom_role,
+    )
+
+    has_same_play = games.all_changes(before.games, (_, was, game) => {
+      was?.round == game?.round and was?.last_round == game?.last_round
+    })
+      and traffic.all_changes(before.traffic, (_, _, _) => false)
+      and players.all_changes(before.players, (_, _, _) => false)
+      and parcels.all_changes(before.parcels, (_, _, _) => false)
+
+    kept_play =
+      tx.keeps_rule("a change of timing leaves the play alone", has_same_timing or has_same_play)
+    proved require kept_play
+
     follows_rounds = traffic.all_changes(before.traffic, (id, _, _) => {
       before.games.get(id)?.round != games.get(id)?.round
     })

@@ -287,6 +287,33 @@ test "only the mailroom makes a round outside a timetable's mail times" {
   expect broken_rule_at(late, before, "", state => set_round(edit state, 1)) == rule
 }
 
+fn change_timing(edit state: State) {
+  _ = state.games.update("g", game => game.set_timetable(office_hours(), first_round_at))
+}
+
+test "only the mailroom changes a game's timing, even when a round is due" {
+  expect broken_rule_at(first_round_at, new_game(), "mailroom", change_timing) is none
+  expect broken_rule_at(first_round_at, new_game(), each("", "ann"), change_timing)
+    == "only the mailroom changes a game's timing"
+}
+
+test "a change of timing leaves the play alone" {
+  var before = new_game(), parcel = corridor_parcel(3)
+  add_player(edit before, "mailroom")
+  parcel.address(corridor(6), 1)
+  also = each("round", "last round", "traffic", "player", "parcel")
+  expect broken_rule(before, "mailroom", state => {
+    change_timing(edit state)
+    match also {
+      "round" => set_round(edit state, 1)
+      "last round" => _ = state.games.update("g", game => { game.last_round = 21 })
+      "traffic" => state.traffic.put("g", Traffic {})
+      "player" => state.players.remove(("g", "mailroom"))
+      else => put_parcel(edit state, "mailroom", parcel)
+    }
+  }) == "a change of timing leaves the play alone"
+}
+
 test "a game's traffic only changes in a round" {
   var before = new_game(), traffic = Traffic {}
   before.traffic.insert("g", traffic)
