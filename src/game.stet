@@ -29,8 +29,9 @@ pub data Game {
   chain_lengths: List<ChainLength>,  // Every player gets one parcel for each of these.
   pace: Pace,
   last_round: RoundCount,
-  round: Round = 0,  // the latest one that has been made
-  next_round_at: Moment,
+  round: Round = 0,       // the latest one that has been made
+  next_round_at: Moment,  // In a pause, this only marks where an interval's usual times fall.
+  is_paused: Bool = false,
 } where round <= last_round
 
 pub Game is store.Row {
@@ -81,12 +82,14 @@ pub fn Game.new(
 
 pub fn Game.is_over(self) -> Bool { @round == @last_round }
 
+pub fn Game.is_running(self) -> Bool { not @is_over() and not @is_paused }
+
 // Entry closes halfway, so that nobody is dealt parcels with no time to deliver them.
 pub fn Game.takes_players(self) -> Bool { @round <= @last_round / 2 }
 
 // Moves on by one round, and sets the time of the next.
 pub fn Game.count_round(edit self, now: Moment) {
-  require not @is_over()
+  require @is_running()
 
   claim @round == old @round + 1 and @chain_lengths == old @chain_lengths
 
@@ -125,9 +128,15 @@ pub fn Game.set_timetable(edit self, timetable: Timetable, now: Moment) {
   if not (@next_round_at < now + notice and @can_keep_time(timetable, now)) { @reschedule(now) }
 }
 
+pub fn Game.resume(edit self, now: Moment) {
+  if not @is_paused { return }
+  @is_paused = false
+  @reschedule(now)
+}
+
 // Whether the game may make its next round now, without being called.
 pub fn Game.is_due(self, now: Moment) -> Bool {
-  not @is_over() and @next_round_at <= now and match @pace {
+  @is_running() and @next_round_at <= now and match @pace {
     :interval(_) => true
     :timetable(timetable) => @can_keep_time(timetable, now)
   }
@@ -144,7 +153,7 @@ pub data ScheduledRound { round: Round, at: Moment }
 // The rounds to come, up to this one, as they'll fall if nothing intervenes.
 pub fn Game.schedule(self, through: Int) -> List<ScheduledRound> {
   var game = copy self, rounds = List<ScheduledRound>()
-  while not game.is_over() and game.round < through {
+  while game.is_running() and game.round < through {
     at = game.next_round_at
     game.count_round(at)
     rounds.push(ScheduledRound { round: game.round, at })

@@ -92,3 +92,16 @@ test "otherwise it moves the round to its first mail time that's 30 minutes away
 
   expect due_after_new_times(times, now) == utc(due)
 }
+
+// Returns when the next round is due, if an hourly game is resumed at this time.
+fn due_after_resuming_at(time: Duration) -> Duration {
+  var game = Game { ..Game("Spring post", 3, 20, :interval(3600), start), is_paused: true }
+  game.resume(start + time)
+  game.next_round_at - start
+}
+
+test "a game resumes at the first of its usual times that's half an interval away" {
+  expect due_after_resuming_at(each(0s, 30m)) == 1h
+  expect due_after_resuming_at(each(30m + 1ms, 1h, 90m)) == 2h
+  expect due_after_resuming_at(100_000h + 40m) == 100_002h
+}

@@ -19,6 +19,8 @@ pub fn add_routes(edit router: http.Router<Text>) {
   router.write("DELETE /games/:game_id", remove_game)
   router.write("POST /games/:game_id/rounds", call_round)
   router.write("PUT /games/:game_id/timetable", set_timetable)
+  router.write("PUT /games/:game_id/pause", pause)
+  router.write("DELETE /games/:game_id/pause", resume)
 }
 
 data GameView {
@@ -30,6 +32,7 @@ data GameView {
   rounds: Int,
   round_seconds: Int?,
   timetable: Timetable?,
+  paused: Bool,
   next_round_at: Moment?,
 }
 
@@ -45,7 +48,8 @@ fn view_game(id: Str, game: Game) -> GameView {
     rounds: game.last_round,
     round_seconds: if game.pace is :interval(seconds) { seconds } else { none },
     timetable: if game.pace is :timetable(timetable) { timetable } else { none },
-    next_round_at: if game.is_over() { none } else { game.next_round_at },
+    paused: game.is_paused,
+    next_round_at: if game.is_running() { game.next_round_at } else { none },
   }
 }
 
@@ -127,6 +131,7 @@ data NewRound is Json { round: Int }
 fn call_round(caller: Staff<Text>, request: Request, game_id: Str, new: NewRound) -> Response {
   database.write(request, caller, (state, tx) => {
     game = unfinished_game(state, game_id)
+    if game.is_paused { fail error.conflict("this game is paused", code: "paused") }
     if new.round != game.round + 1 {
       fail error.conflict("the next round is {game.round + 1}", code: "wrong_round")
     }
@@ -142,9 +147,26 @@ fn set_timetable(
   game_id: Str,
   new: NewTimetable,
 ) -> Response {
+  change_timing(caller, request, game_id, (game, now) => game.set_timetable(new.in_order(), now))
+}
+
+fn pause(caller: Staff<Text>, request: Request, game_id: Str) -> Response {
+  change_timing(caller, request, game_id, (game, _) => { game.is_paused = true })
+}
+
+fn resume(caller: Staff<Text>, request: Request, game_id: Str) -> Response {
+  change_timing(caller, request, game_id, (game, now) => game.resume(now))
+}
+
+inline fn change_timing(
+  caller: Staff<Text>,
+  request: Request,
+  game_id: Str,
+  change: pure fn(edit Game, Moment),
+) -> Response {
   database.write(request, caller, (state, tx) => {
     var game = unfinished_game(state, game_id)
-    game.set_timetable(new.in_order(), tx.now)
+    change(edit game, tx.now)
     state.games.put(game_id, game)
     http.json_of(200, view_game(game_id, game))
   })

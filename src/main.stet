@@ -39,9 +39,9 @@ claim never uses saved_state.Database.write except [
   access.write,
   accounts.remove,
   hosting.call_round,
+  hosting.change_timing,
   hosting.open_game,
   hosting.remove_game,
-  hosting.set_timetable,
   invitations.invite,
 ]
 

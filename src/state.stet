@@ -14,7 +14,7 @@ pub data GameIndexes { next_round: store.Due }
 
 pub GameIndexes is store.Indexes<Text, Game> {
   fn add_keys(edit self, _id: Text, game: Game) {
-    if not game.is_over() { @next_round.add(game.next_round_at) }
+    if game.is_running() { @next_round.add(game.next_round_at) }
   }
 }
 
@@ -203,6 +203,14 @@ pub State is saved_state.Stored {
     kept_counting_up = tx.keeps_rule("a game's rounds are made one at a time, in order", count_up)
     proved require kept_counting_up
 
+    wait_out_pauses = games.all_changes(before.games, (_, was, game) => {
+      (earlier, later) = (was else return true, game else return true)
+      later.round == earlier.round or not earlier.is_paused
+    })
+
+    kept_pauses = tx.keeps_rule("a paused game makes no round", wait_out_pauses)
+    proved require kept_pauses
+
     is_due = games.all_old_rows(before.games, game => game.next_round_at <= tx.now)
     tx.guard_rule(
       "only the mailroom changes a game before its next round is due",
@@ -223,7 +231,7 @@ pub State is saved_state.Stored {
 
     has_same_timing = games.all_changes(before.games, (_, was, game) => {
       (earlier, later) = (was else return true, game else return true)
-      later.pace == earlier.pace
+      later.pace == earlier.pace and later.is_paused == earlier.is_paused
     })
 
     tx.guard_rule(

@@ -260,6 +260,14 @@ test "a game's rounds are made one at a time, in order" {
     == "a game's rounds are made one at a time, in order"
 }
 
+test "a paused game makes no round" {
+  var before = new_game()
+  _ = before.games.update("g", game => { game.is_paused = true })
+  user = each("", "mailroom")
+  expect broken_rule_at(first_round_at, before, user, state => set_round(edit state, 1))
+    == "a paused game makes no round"
+}
+
 test "only the mailroom changes a game before its next round is due" {
   rule = "only the mailroom changes a game before its next round is due"
   (before, user, early) = (new_game(), each("", "ann"), first_round_at - 1ms)
@@ -288,7 +296,9 @@ test "only the mailroom makes a round outside a timetable's mail times" {
 }
 
 fn change_timing(edit state: State) {
-  _ = state.games.update("g", game => game.set_timetable(office_hours(), first_round_at))
+  _ = state.games.update("g", game => {
+    if each(true, false) { game.is_paused = true } else { game.pace = :timetable(office_hours()) }
+  })
 }
 
 test "only the mailroom changes a game's timing, even when a round is due" {
