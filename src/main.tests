@@ -492,13 +492,17 @@ test "after the clock has been a week fast, calling a round restarts the game" w
   })
 }
 
-// Lets time pass until this time in 2027.
-fn wait_until(time: Str) { wait(utc(time) - Clock.now()) }
+// Lets time pass until this time in 2027. A scene's clock moves in jumps, and one of over ten
+// minutes could carry the server past a mail time, as if it had been down.
+fn wait_until(time: Str) {
+  length = utc(time) - Clock.now()
+  wait(length, jumps: length.seconds() / 540 + 1)
+}
 
 // The server is down from now until this time, and then has a moment to catch up.
 fn go_down_until(time: Str) {
   power_loss()
-  wait_until(time)
+  wait(utc(time) - Clock.now())
   start([])
   wait(5s)
 }
@@ -715,6 +719,92 @@ test "an hourly game is paused, resumed and then given a timetable" with scenari
   })
 }
 
+fn ready_times(player: TestClient, game: Str) -> List<Moment?> {
+  parcels(player, game).map(parcel => parcel.ready_at)
+}
+
+// Opens games for Ann to join, until the holder of her first parcel knows someone whose hold is 2.
+// Returns that game, and the person.
+fn game_with_busy_contact(mailroom: TestClient, ann: TestClient, timetable: Str) -> (Text, Int) {
+  loop {
+    game = "/games/{send_timetabled_game(mailroom, timetable).text_at("id")}"
+    expect ann.post("{game}/players", "").status() == 201
+    busy = parcels(ann, game)[0].acquaintances.first_where(other => other.hold == 2)?.person.id
+    if busy is some(id) { return (game, id) }
+    expect mailroom.delete(game).status() == 204
+  }
+}
+
+test "a game keeps office hours through Easter, a pause and two outages" with scenarios {
+  set_time_limit(120s)
+  with_server(() => {
+    go_down_until("03-24 09:40")
+    (mailroom, ann, bob) = (log_in("mailroom"), sign_up("ann"), sign_up("bob"))
+    reversed = `{"zone":"Europe/London","days":["fri","thu","wed","tue","mon"],"times":["15:00","10:00"],"closed":["2027-03-29","2027-03-26"]}`
+    (game, busy) = game_with_busy_contact(mailroom, ann, reversed)
+    shown = ann.get(game)
+    expect shown.json_at("timetable") == office_hours_json
+    expect shown.json_at("round_seconds") == "null" and shown.json_at("paused") == "false"
+    expect schedule(ann, game).size == 20 and scheduled_at(ann, game, 20) == utc("04-09 09:00")
+    for at, time in ["03-24 15:00", "03-25 10:00", "03-25 15:00", "03-30 09:00", "03-30 14:00"] {
+      expect scheduled_at(ann, game, at + 1) == utc(time)
+    }
+
+    // Ann's first parcel is held over the long weekend.
+    expect ready_times(ann, game).all(time => time == utc("03-24 15:00"))
+    _ = address(ann, game, 1, busy)
+    wait_until("03-24 15:01")
+    expect parcels(ann, game).map(parcel => parcel.ready_in_round) == [some(4), some(1), some(1)]
+    expect ready_times(ann, game)
+      == ["03-30 09:00", "03-25 10:00", "03-25 10:00"].map(time => some(utc(time)))
+    wait_until("03-29 12:00")
+    expect newest_round(ann) == 3
+
+    // Another day is closed just before a round, and the mailroom calls the next one early.
+    wait_until("03-30 08:45")
+    longer_break = office_hours_json.replace(`"closed":[`, `"closed":["2027-03-31",`)
+    expect mailroom.put("{game}/timetable", longer_break).status() == 200
+    wait_until("03-30 09:01")
+    expect newest_round(ann) == 4 and scheduled_at(ann, game, 6) == utc("04-01 09:00")
+    wait_until("03-30 13:45")
+    expect call_round(mailroom, game, 5).status() == 201
+    wait_until("03-31 12:00")
+    expect progress(ann) == (5, utc("04-01 09:00"))
+
+    // Bob joins during a pause.
+    for _ in 0..2 { expect pause(mailroom, game).status() == 200 }
+    expect progress(ann) == (5, none) and schedule(ann, game).is_empty()
+    expect ready_times(ann, game).all(time => time is none)
+    for round in [6, 9] {
+      refusal = call_round(mailroom, game, round)
+      expect refusal.status() == 409 and refusal.text_at("error") == "paused"
+    }
+
+    expect bob.post("{game}/players", "").status() == 201
+    to = address_to_first(bob, game, 1)
+    go_down_until("03-31 13:00")
+    for time in ["04-05 08:45", "04-05 13:50"] {
+      wait_until(time)
+      expect resume(mailroom, game).status() == 200 and progress(ann) == (5, utc("04-05 14:00"))
+    }
+
+    wait_until("04-05 13:59")
+    expect holders(bob, game)[0] != to
+    wait_until("04-05 14:01")
+    expect holders(bob, game)[0] == to
+
+    // The server misses one round by five minutes, and the next by seven hours.
+    wait_until("04-06 08:00")
+    go_down_until("04-06 09:05")
+    expect progress(ann) == (7, utc("04-06 14:00"))
+    wait_until("04-06 13:00")
+    go_down_until("04-06 21:00")
+    expect progress(ann) == (7, utc("04-07 09:00"))
+    wait_until("04-07 09:01")
+    expect newest_round(ann) == 8
+  })
+}
+
 // All that a player is shown of the play, without its times.
 fn play_seen_by(player: TestClient, game: Str) -> (Int, List<ParcelView>, Text) {
   hand = parcels(player, game).map(parcel => ParcelView { ..parcel, ready_at: none })
@@ -734,7 +824,7 @@ test "a pause outlasts a new timetable and a restart, and the play goes on as it
 
     _ = pause(mailroom, game)
     expect mailroom.put("{game}/timetable", office_hours_json).json_at("paused") == "true"
-    wait(day)
+    wait_until("03-02 09:00")
     go_down_until("03-03 10:00")
     expect progress(ann) == (1, none) and play_seen_by(ann, game) == play
 
