@@ -7,7 +7,7 @@ import server/request_search
 import server/two_worlds
 import server/scenarios {
   Reply, TestClient, anonymous, as_user, becomes_true, checkpoint, count_writes_containing, day,
-  move_clock, power_loss, set_disk_fault, start, stored_rows, wait,
+  move_clock, power_loss, set_disk_fault, start, stored_rows, wait, write_file,
 }
 import ./bot
 import ./firm { PersonId }
@@ -859,6 +859,32 @@ test "a round that's due or called as a game is paused comes before the pause, o
 
     wait(6h)
     expect progress(mailroom) == (paused.int_at("round"), none)
+  })
+}
+
+// The program of commit 1b109d6 saved these, with its firm cut down to eight people. Ann's first
+// parcel moved in round 1, and then she addressed her second.
+const before_timetables = embed "../test/before_timetables/"
+
+test "a game from before there were timetables carries on" with scenarios {
+  scenarios.run(main, autostart: false, settings: mailroom_settings, () => {
+    for (name, bytes) in before_timetables { write_file("data/{name}", bytes) }
+    move_clock(utc("01-09 14:00") - Clock.now())
+    start([])
+
+    // A scene can't check a real password's hash, so she uses the session that she had.
+    ann = as_user("ann").with_header("authorization", "Bearer [REDACTED]")
+    shown = ann.get("/games")
+    expect shown.json_at("games.0")
+      == `{"id":"0664a3096b42187d45b4e569e289d25d","name":"Winter post","chain_lengths":[3,4],"takes_players":true,"round":1,"rounds":20,"round_seconds":3600,"timetable":null,"paused":false,"next_round_at":"2027-01-09T14:27:40.735Z"}`
+
+    game = "/games/{shown.text_at("games.0.id")}"
+    expect holders(ann, game) == [5, 1]
+    expect parcels(ann, game).map(parcel => (parcel.ready_in_round, parcel.addressed_to))
+      == [(some(4), none), (some(1), some(0))]
+
+    wait(1h)
+    expect newest_round(ann) == 2 and holders(ann, game) == [5, 0]
   })
 }
 

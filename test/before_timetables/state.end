@@ -1,0 +1,2 @@
+
+283217213 8080 14 2 4227
