@@ -68,6 +68,8 @@ pub fn Game.new(
   pace: Pace,
   now: Moment,
 ) -> Game {
+  claim result.pace == pace and result.gives_notice(now)
+
   Game {
     name,
     chain_lengths: List.filled_by(parcels, i => 3 + i % 3),
@@ -87,19 +89,32 @@ pub fn Game.is_running(self) -> Bool { not @is_over() and not @is_paused }
 // Entry closes halfway, so that nobody is dealt parcels with no time to deliver them.
 pub fn Game.takes_players(self) -> Bool { @round <= @last_round / 2 }
 
+// With a timetable, the next round is at a mail time that's at least 30 minutes away.
+spec fn Game.gives_notice(self, now: Moment) -> Bool {
+  :timetable(timetable) = @pace else return true
+  timetable.has_mail_at(@next_round_at) and @next_round_at >= now + 30m
+}
+
+// With an interval, whatever time was saved, players are neither rushed nor kept waiting, and the
+// usual times don't drift. A Moment stops at about 18,000 years from 1970, so this keeps clear of
+// that.
+spec fn Game.keeps_usual_times(self, saved: Moment, now: Moment) -> Bool {
+  :interval(seconds) = @pace else return true
+  interval = seconds * 1_000_000
+  if (now - Moment.epoch()).abs() <= 24h * 365 * 10_000 {
+    interval / 2 <= (@next_round_at - now).micros() < interval * 3 / 2
+      and (@next_round_at - saved).micros() % interval == 0
+  }
+}
+
 // Moves on by one round, and sets the time of the next.
 pub fn Game.count_round(edit self, now: Moment) {
-  require @is_running()
+  proved require @is_running()
 
-  claim @round == old @round + 1 and @chain_lengths == old @chain_lengths
-
-  // Whatever time was saved, players are neither rushed nor kept waiting, and the usual times don't
-  // drift. A Moment stops at about 18,000 years from 1970, so this keeps clear of that.
-  claim if old @pace is :interval(seconds) and (now - Moment.epoch()).abs() <= 24h * 365 * 10_000 {
-    interval = seconds * 1_000_000
-    interval / 2 <= (@next_round_at - now).micros() < interval * 3 / 2
-      and (@next_round_at - old @next_round_at).micros() % interval == 0
-  }
+  claim self == Game { ..old self, round: old @round + 1, next_round_at: @next_round_at }
+  claim @keeps_usual_times(old @next_round_at, now)
+  claim @gives_notice(now)
+    or (old @next_round_at <= now < old @next_round_at + 1m and @gives_notice(old @next_round_at))
 
   // A round is always made a moment after its mail time. That mustn't cost it the next one, which
   // can be just 30 minutes later when the clocks go forward.
@@ -112,6 +127,9 @@ pub fn Game.count_round(edit self, now: Moment) {
 // So rounds that were missed while the server was down aren't made all at once, and a time that was
 // set by a fast clock is brought back.
 pub fn Game.reschedule(edit self, now: Moment) {
+  claim self == Game { ..old self, next_round_at: @next_round_at }
+  claim @gives_notice(now) and @keeps_usual_times(old @next_round_at, now)
+
   @next_round_at = match @pace {
     :interval(seconds) => {
       length = Duration.from_seconds(seconds)
@@ -124,11 +142,24 @@ pub fn Game.reschedule(edit self, now: Moment) {
 
 // A round that's too close to be moved keeps its time, if the new timetable has that time too.
 pub fn Game.set_timetable(edit self, timetable: Timetable, now: Moment) {
+  claim self == Game { ..old self, pace: :timetable(timetable), next_round_at: @next_round_at }
+
+  // Players never find a round suddenly upon them, or at a time when there's no mail.
+  claim @gives_notice(now)
+    or (@next_round_at == old @next_round_at and timetable.has_mail_at(@next_round_at))
+
   @pace = :timetable(timetable)
   if not (@next_round_at < now + notice and @can_keep_time(timetable, now)) { @reschedule(now) }
 }
 
 pub fn Game.resume(edit self, now: Moment) {
+  claim self == Game { ..old self, is_paused: false, next_round_at: @next_round_at }
+  claim if old @is_paused {
+    @gives_notice(now) and @keeps_usual_times(old @next_round_at, now)
+  } else {
+    @next_round_at == old @next_round_at
+  }
+
   if not @is_paused { return }
   @is_paused = false
   @reschedule(now)
@@ -152,8 +183,16 @@ pub data ScheduledRound { round: Round, at: Moment }
 
 // The rounds to come, up to this one, as they'll fall if nothing intervenes.
 pub fn Game.schedule(self, through: Int) -> List<ScheduledRound> {
+  claim result.size == if @is_paused { 0 } else { max(min(through, @last_round) - @round, 0) }
+  claim every i, next in result { next.round == @round + 1 + i }
+
   var game = copy self, rounds = List<ScheduledRound>()
   while game.is_running() and game.round < through {
+    invariant game.round == @round + rounds.size and game.round <= max(through, @round)
+    invariant game.last_round == @last_round and game.is_paused == @is_paused
+    invariant not @is_paused or rounds.is_empty()
+    invariant every i, next in rounds { next.round == @round + 1 + i }
+
     at = game.next_round_at
     game.count_round(at)
     rounds.push(ScheduledRound { round: game.round, at })

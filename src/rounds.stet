@@ -16,6 +16,19 @@ pub fn keep_timetables(edit router: http.Router<Text>) {
 
 // A round that has missed its mail time isn't used up, but waits for another.
 fn make_or_put_off(edit state: State, edit tx: Tx, game_id: Str) {
+  // Nobody's parcel moves during a pause or out of hours, however late this is run.
+  claim old state.games.row(game_id) is some(was)
+    and state.games.row(game_id) is some(game)
+    and if game.round == was.round {
+      identical(state.parcels, old state.parcels)
+    } else {
+      not was.is_paused
+        and if was.pace is :timetable(timetable) {
+          timetable.has_mail_at(was.next_round_at)
+            and was.next_round_at <= old tx.now <= was.next_round_at + 10m
+        }
+    }
+
   var game = state.games.get(game_id) else panic("only a game that exists has a time")
   if game.is_due(tx.now) { return make_round(edit state, edit tx, game_id) }
   game.reschedule(tx.now)
@@ -24,6 +37,8 @@ fn make_or_put_off(edit state: State, edit tx: Tx, game_id: Str) {
 
 // Makes a game's next round, for every player at once.
 pub fn make_round(edit state: State, edit tx: Tx, game_id: Str) {
+  proved require state.games.row(game_id)?.is_running() == true
+
   // No parcel is missed, and the holds come from the traffic before this round. So parcels that
   // reach someone together don't slow each other, whichever is carried first.
   claim old state.games.row(game_id) is some(was)

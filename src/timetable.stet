@@ -85,13 +85,37 @@ fn Timetable.is_open_on(self, date: Date) -> Bool {
 
 // When the clocks first show this time, unless they skip it.
 fn first_showing(clocks: Zone, wall: LocalTime) -> Moment? {
+  // The library promises nothing of the first year or the last.
+  claim if 0 < wall.date.year < 9999 {
+    every other: Moment {
+      not clocks.shows(other, wall) or (result is some(at) and at <= other)
+    } and if result is some(at) { clocks.shows(at, wall) } else { true }
+  }
+
   match clocks.to_moment(wall) {
     :unique(at) | :ambiguous(at, _) => at
     :skipped(..) => none
   }
 }
 
+// The clocks are first showing one of its times, on one of its days that isn't closed.
+pub spec fn Timetable.has_mail_at(self, at: Moment) -> Bool {
+  clocks = @clocks()
+
+  // `stet prove --thorough` can't read this if it's written with a second `any`, over the times.
+  any wall: LocalTime {
+    first_showing(clocks, wall) == some(at)
+      and @days.any(day => Int(day) + 1 == wall.date.weekday())
+      and not @closed.has(wall.date)
+      and @times.has(ClockTime { hour: wall.time.hour, minute: wall.time.minute })
+      and wall.time.second == 0
+      and wall.time.ms == 0
+  }
+}
+
 pub fn Timetable.is_mail_time(self, at: Moment) -> Bool {
+  claim not result or @has_mail_at(at)
+
   clocks = @clocks()
   date = clocks.to_local(at).date
   @is_open_on(date) and @times.any(time => first_showing(clocks, time.on(date)) == at)
@@ -99,6 +123,8 @@ pub fn Timetable.is_mail_time(self, at: Moment) -> Bool {
 
 // The first mail time that isn't before `earliest`.
 pub fn Timetable.first_mail_time(self, earliest: Moment) -> Moment {
+  claim result >= earliest and @has_mail_at(result)
+
   clocks = @clocks()
   var date = clocks.to_local(earliest).date
   loop {

@@ -103,6 +103,9 @@ pub fn view_parcel(
       and round == parcel.stop().arrived + parcel.stop().hold + 1
   }
 
+  claim (result.ready_at is not none)
+    == (result.ready_in_round is some(round) and round <= game.last_round and not game.is_paused)
+
   claim result.route.size == parcel.route.size and every i, stop in parcel.route {
     result.route[i].person == card(firm, stop.person) and result.route[i].round == stop.arrived
   }
