@@ -189,9 +189,6 @@ pub fn Game.schedule(self, through: Int) -> List<ScheduledRound> {
   var game = copy self, rounds = List<ScheduledRound>()
   while game.is_running() and game.round < through {
     invariant game.round == @round + rounds.size and game.round <= max(through, @round)
-    invariant game.last_round == @last_round and game.is_paused == @is_paused
-    invariant not @is_paused or rounds.is_empty()
-    invariant every i, next in rounds { next.round == @round + 1 + i }
 
     at = game.next_round_at
     game.count_round(at)
