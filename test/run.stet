@@ -2,12 +2,15 @@
 import exec
 import json { Json }
 import tasks
+import time { Date }
 import web
 import ./built { enter, start }
 
 data Invitation is Json { code: Text }
 data Game is Json { id: Text, round: Int }
 data Games is Json { games: List<Game> }
+data Scheduled { at: Moment }
+data Schedule is Json { paused: Bool, schedule: List<Scheduled> }
 data Card { id: Int }
 data Acquaintance { person: Card }
 data Parcel { number: Int, holder: Card, acquaintances: List<Acquaintance> }
@@ -32,6 +35,19 @@ fn play(player: web.Client, game: Str) -> List<Int> {
   })
 }
 
+// One day a week with 12 times, which is closed for the next 100 weeks.
+fn largest_timetable(monday: Date) -> Text {
+  json.object()
+    .put("zone", "Europe/London")
+    .put("days", ["mon"])
+    .put("times", List.filled_by(12, at => "{(at + 8).zero_pad(2)}:00"))
+    .put(
+      "closed",
+      List.filled_by(100, week => Date.from_day_number(monday.day_number() + 7 * week)),
+    )
+    .finish()
+}
+
 fn wait_until<E>(problem: Literal, is_done: fn() -> Bool fails E) {
   deadline = Clock.monotonic() + 30s
   while not is_done() {
@@ -51,10 +67,21 @@ fn main() {
     panic("a full game took another player")
   }
 
-  // The round is really on the disk.
+  // The round, the timetable and the pause are really on the disk.
   _ = mailroom.post_json<Game>("/games/{game}/rounds", `{"round":1}`)
+  monday = time.date(Clock.now()).monday()
+  replacement = web.Request { method: "PUT", body: :json(largest_timetable(monday)) }
+  _ = mailroom.request("/games/{game}/timetable", replacement)
+  _ = mailroom.request("/games/{game}/pause", web.Request { method: "PUT" })
   _ = exec.stop(server, :kill, 0s)
   server = start()
+  if not mailroom.get_json<Schedule>("/games/{game}").paused { panic("the pause was lost") }
+  _ = mailroom.request("/games/{game}/pause", web.Request { method: "DELETE" })
+  schedule = mailroom.get_json<Schedule>("/games/{game}").schedule
+  if schedule.size != 199 or time.days_between(monday, time.date(schedule[0].at)) != 700 {
+    panic("the schedule isn't the timetable's")
+  }
+
   for at, player in players {
     holders = player.get_json<Hand>("/games/{game}/parcels").parcels.map(parcel => parcel.holder.id)
     if holders.size != 6 or holders != chosen[at] { panic("a parcel isn't where it was sent") }
@@ -75,7 +102,7 @@ fn main() {
   // Rounds come by the real clock too.
   _ = mailroom.post_json<Game>("/games", `{"name":"Quick","round_seconds":1}`)
   wait_until(
-    "the timetable made no rounds",
+    "the game made no rounds",
     () => mailroom.get_json<Games>("/games").games[0].round >= 2,
   )
 
