@@ -104,7 +104,9 @@ pub fn view_parcel(
   }
 
   claim (result.ready_at is not none)
-    == (result.ready_in_round is some(round) and round <= game.last_round and not game.is_paused)
+    == (result.status is :traveling
+      and not game.is_paused
+      and parcel.stop().arrived + parcel.stop().hold < game.last_round)
 
   claim result.route.size == parcel.route.size and every i, stop in parcel.route {
     result.route[i].person == card(firm, stop.person) and result.route[i].round == stop.arrived
