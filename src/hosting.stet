@@ -125,7 +125,7 @@ fn unfinished_game(state: State, game_id: Str) -> Game {
   game
 }
 
-// The round's number is sent so that two clerks, or a clerk and the timetable, can't both make it.
+// The round's number is sent so that two clerks, or a clerk and the clock, can't both make it.
 data NewRound is Json { round: Int }
 
 fn call_round(caller: Staff<Text>, request: Request, game_id: Str, new: NewRound) -> Response {

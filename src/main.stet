@@ -63,7 +63,7 @@ fn add_routes(edit router: http.Router<Text>) {
   hosting.add_routes(edit router)
   invitations.add_routes(edit router)
   playing.add_routes(edit router)
-  rounds.keep_timetables(edit router)
+  rounds.make_due_rounds(edit router)
   router.health("/healthz", () => true)
 }
 

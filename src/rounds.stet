@@ -8,7 +8,7 @@ import ./parcel { Parcel }
 import ./state { database, State }
 import ./traffic { Traffic }
 
-pub fn keep_timetables(edit router: http.Router<Text>) {
+pub fn make_due_rounds(edit router: http.Router<Text>) {
   router.background(() => {
     jobs.when_due(database, state => state.games.times(it => it.next_round), make_or_put_off)
   })
