@@ -51,8 +51,28 @@ colleagues from comparing notes.
   those at neighboring desks, and those with the same role in the same department on one floor. A
   team lead knows a lead of their department upstairs and downstairs, and each club has a secretary
   who knows many members, but they're all busy.
+- A parcel's `ready_at` says when to come back: it's the time of the first round to come in which it
+  could move. It's null if the parcel isn't traveling, or if the game is paused or ends first.
 - Most deliveries wins. Ties go to the fewest rounds that those parcels took, and then the fewest
   handoffs.
+
+## Timetables
+
+Rounds come `round_seconds` apart, day and night, unless a game has a `timetable`:
+
+    {"zone": "Europe/London", "days": ["mon", "tue", "wed", "thu", "fri"], "times": ["10:00", "15:00"], "closed": ["2027-03-26", "2027-03-29"]}
+
+`zone` is an IANA name. There are 1 to 7 `days`, 1 to 12 `times` that are at least an hour apart,
+also across midnight, and up to 100 `closed` dates, which may be left out. Lists come in any order,
+without repeats, and are shown in order. Anything else gets 400. NOTES.md says exactly when each
+round falls.
+
+Wherever a game is shown, it has `round_seconds` and `timetable`, one of which is null, and
+`paused`. Its `next_round_at` is null while it's paused or over.
+
+The zones' rules are built into the program, so rebuild it with a newer Stet when a country changes
+its clocks. Back up the data before upgrading from a build without timetables, which can't open it
+afterward.
 
 ## Routes
 
@@ -64,6 +84,7 @@ Bodies are JSON. All but the first two need `Authorization: Bearer TOKEN`.
 | `POST /login` | Logs in with `{name, password}`, and returns a `token` |
 | `POST /logout`, `DELETE /me` | Ends the session, or deletes the account and its parcels |
 | `GET /games` | Lists the games, newest first |
+| `GET /games/:id` | A game with its `schedule`: a `{round, at}` for each remaining round, as they'll fall if nothing intervenes. It's empty while the game is paused or over |
 | `POST /games/:id/players` | Joins a game, and returns your parcels. The mailroom gets 403 `mailroom_cannot_play` |
 | `GET /games/:id/parcels` | Your parcels, each with its `description`, `holder`, `acquaintances` and `route`, and its `shortest_chain` once delivered |
 | `PUT /games/:id/parcels/:number/address` | Addresses a parcel, with `{to: person's id}`. `DELETE` keeps it where it is |
@@ -71,12 +92,15 @@ Bodies are JSON. All but the first two need `Authorization: Bearer TOKEN`.
 | `GET /games/:id/standings` | Each player's rank and totals |
 | `POST /invitations` | Mailroom only. Invites `{name}`, and returns `{name, code}`. It replaces any earlier code for that name. A name that sign-up would refuse gets 400 `bad_name` or 409 `taken` |
 | `DELETE /accounts/:name` | Mailroom only. Removes that account with its sessions, seats and parcels, and cancels any unused code for the name. It gets 404 if there's neither, and 403 for a mailroom's account |
-| `POST /games` | Mailroom only. Opens a game with `{name, parcels, rounds, round_seconds}`: 2 to 6 parcels (3 by default), 20 to 200 rounds (60), and from a second to a week apart (12 hours) |
-| `POST /games/:id/rounds` | Mailroom only. Makes the next round now, given its number as `{round}` |
+| `POST /games` | Mailroom only. Opens a game with `{name, parcels, rounds, round_seconds}`: 2 to 6 parcels (3 by default), 20 to 200 rounds (60), and from a second to a week apart (12 hours). It may have a `timetable` in place of `round_seconds`, but not both |
+| `POST /games/:id/rounds` | Mailroom only. Makes the next round now, given its number as `{round}`. A paused game gets 409 `paused` |
+| `PUT /games/:id/timetable` | Mailroom only. Replaces the game's timetable or its `round_seconds` with the body, and returns the game |
+| `PUT /games/:id/pause` | Mailroom only. Pauses a game, and returns it. `DELETE` resumes it. Repeating either changes nothing |
 | `DELETE /games/:id` | Mailroom only. Removes a game |
 
 A refusal is `{error, message}`. The game's own are 409s: `already_joined`, `entry_closed`,
-`not_acquainted`, `already_delivered`, `wrong_round` and `game_over`. `GET /healthz` is for monitors.
+`not_acquainted`, `already_delivered`, `paused`, `wrong_round` and `game_over`. `GET /healthz` is for
+monitors.
 
 The mailroom's writes can be retried under an `idempotency-key` header, though a code is only shown
 once, so a repeated invitation gets 409 `already_done`. A player's writes ignore it: a repeated
@@ -84,7 +108,7 @@ address is applied again, and a repeated join gets `already_joined`.
 
 ## What's proved, and what's only tested
 
-**Proved, for every route and the timetable:**
+**Proved, for every route and the rounds that come by themselves:**
 - A new player gets one parcel for each of the game's chain lengths, starting in its current round.
   Each is saved with a real chain of that length to its recipient, and no chain is shorter. Its
   description fits the recipient and nobody else. So rivals' shortest chains are equally long.
@@ -97,6 +121,9 @@ address is applied again, and a repeated join gets `already_joined`.
 - It only moves in a mail round, by one handoff, to the person it was addressed to, and once its
   hold has run out.
 - A game's rounds are made one at a time, in order, and only a round changes who counts as overused.
+- While a game is paused, no round is made.
+- Pausing, resuming or changing a timetable changes no game's round or number of rounds, and no
+  player, parcel or overuse. So it changes no route, address, hold or score.
 - Only the code that serves a parcel's own player, mail rounds, the store's rules and the standings
   can look inside a stored parcel.
 - Only the mailroom's routes can have the store keep a reply under an idempotency key.
@@ -110,8 +137,17 @@ address is applied again, and a repeated join gets `already_joined`.
 - A round moves every parcel that's addressed and ready. Its new hold is the receiver's busyness
   plus up to 3 for the traffic recorded before that round, so parcels that arrive together don't
   slow each other. That a round records all of its handoffs as traffic is only tested.
-- After a round, the next is set for a time on the timetable that's at least half an interval away,
-  and less than one and a half. That it's made at that time is only tested.
+- With `round_seconds`, a round or a resumption sets the next for one of the game's usual times
+  that's at least half an interval away, and less than one and a half.
+- With a timetable, the next round is always set for a mail time that's at least 30 minutes away.
+  The exceptions are that a new timetable may keep a mail time that was already set, and that a round
+  made in the minute it was due counts from that time. That it's the *first* such time, and when a
+  time is kept, are only tested.
+- A game with a timetable makes a round by itself only at a mail time, or up to ten minutes after.
+  That any game does make its rounds when they're due is only tested.
+- A schedule has each remaining round once, in order, and none in a pause. A parcel has a `ready_at`
+  exactly when it's traveling in a game that isn't paused and won't end first. The times in both are
+  only tested.
 - A parcel's view has its own holder, route, hints and `shortest_handoffs`, and a sentence that
   contains each hint. While it travels, it offers all of the holder's acquaintances and nobody else.
   The shortest chain is there exactly when it has been delivered.
@@ -124,16 +160,17 @@ address is applied again, and a repeated join gets `already_joined`.
 - A parcel adds nothing to a score until it's delivered, and then adds the rounds since its deal.
 
 That each handler passes these functions the right game and parcels, and sends their answer and
-nothing more, is only tested. The proofs take the store and sign-in libraries on trust. They don't
-rule out a panic, or say anything of how long a reply takes.
+nothing more, is only tested. The proofs take the store and sign-in libraries and the zones' data on
+trust. They don't rule out a panic, or say anything of how long a reply takes.
 
 **Checked on every change:** only the mailroom makes or replaces an invitation, opens or removes a
-game, or makes a round before it's due, and there are at most 100 games of 500 players.
+game, pauses or resumes it, changes its timetable, or makes a round before it's due or outside its
+mail times, and there are at most 100 games of 500 players.
 
 **Only tested:** that a code appears only in the reply to the mailroom; that an invitation and an
 account agree on which spellings are the same name; what removing an account takes with it; that
-older data still opens; that dealing always finds a parcel, and that nobody is dealt twice; that the
-hints can be steered by; an acquaintance's `shares`; the standings' totals and order; and what
-survives races, crashes and a failing disk. For the secrets, a test plays one scene in two small
-firms that differ only in what a player hasn't uncovered, and compares the replies of every route
-but joining a game.
+older data still opens; which timetables are accepted; that dealing always finds a parcel, and that
+nobody is dealt twice; that the hints can be steered by; an acquaintance's `shares`; the standings'
+totals and order; and what survives races, crashes and a failing disk. For the secrets, a test plays
+one scene in two small firms that differ only in what a player hasn't uncovered, and compares the
+replies of every route but joining a game.
