@@ -1,7 +1,10 @@
 # Notes
 
 ## Open questions about the spec
-None.
+- Should a way ever go beyond what the player has uncovered? Its ticket asks for the fewest handoffs
+  to any person. Across the whole firm, that would show strangers and give away a parcel's shortest
+  chain, against rules 6 and 7 and SPEC.md. So a way keeps to the player's contacts, and may be
+  longer than one that they haven't found. Going further would mean giving up those two rules.
 
 ## Rules that must always hold
 1. My parcel can be delivered: it starts with a real chain of acquaintances to its recipient.
@@ -22,6 +25,9 @@ None.
 12. While a game is paused, no round is made.
 13. Pausing, resuming or changing the timetable costs nobody a round, and changes no route, address,
     hold or score.
+14. A way runs from my parcel's holder to the person I asked for, and each person on it knows the
+    next.
+15. Asking for a way changes nothing: no address, route, hold, contact or score.
 
 ## Other rules
 - A round makes one handoff for each parcel, so all of a player's parcels can move together.
@@ -67,6 +73,13 @@ None.
 - If the machine's clock is set back, the next round keeps its date, unless the mailroom calls it,
   resumes the game or gives it a timetable.
 - Addressing a parcel to a stranger gets the same refusal as to someone who doesn't exist.
+- A way uses only the links that the player's contacts in that game show, in either direction: those
+  between someone who has held any of their parcels and that person's acquaintances. It doesn't use
+  a link that could be guessed from two people's details, or one that only a revealed chain shows.
+- Asking for the way to someone who isn't a contact gets the same 404 as to someone who doesn't
+  exist. The way is null for a contact whom those links don't join to the holder.
+- A way doesn't avoid the parcel's recipient, since that would give them away. A parcel that follows
+  it is delivered there.
 - Contacts, and the holders who know each, are listed by id.
 - Anyone who's signed in sees every game's standings. The mailroom can't see players' parcels.
 - There are at most 100 games, each with at most 500 players. Past either, the request gets 409.
