@@ -78,6 +78,7 @@
   a link that could be guessed from two people's details, or one that only a revealed chain shows.
 - Asking for the way to someone who isn't a contact gets the same 404 as to someone who doesn't
   exist. The way is null for a contact whom those links don't join to the holder.
+- A path whose person isn't a 64-bit integer isn't a request for a way, and gets 404 before any 409.
 - A way doesn't avoid the parcel's recipient, since that would give them away. A parcel that follows
   it is delivered there.
 - Contacts, and the holders who know each, are listed by id.

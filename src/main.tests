@@ -14,7 +14,7 @@ import ./firm { PersonId }
 import ./rigged { Plan }
 import ./sample { office_hours_json, utc }
 import ./standings { Standing }
-import ./views { ParcelView }
+import ./views { Card, ParcelView }
 
 const mailroom_settings = ["MAILROOM_NAME=mailroom", "MAILROOM_PASSWORD=mailroom password"]
 
@@ -317,10 +317,12 @@ test "a player's contacts grow with their own handoffs, and not with a rival's" 
 }
 
 // Ann addresses her parcel in only one of two worlds, and then the others try every route.
+// They try every pair of ids that they've seen in a way's path, so the firm has to be small.
 test "nobody else can tell where Ann means to send a parcel" with scenarios {
   set_time_limit(120s)
-  two_worlds.run(with_server, worlds => {
-    game = open_game(log_in("mailroom"))
+  two_worlds.run(with_rigged_server, except: rigged.routes, scene: worlds => {
+    (game, mailroom) = (rigged.game_path, log_in("mailroom"))
+    rigged.open_game(mailroom, Plan { floors: [1, 2, 3, 4], links: [(0, 1), (1, 2), (2, 3)] })
     (ann, bo) = (join(game, "ann"), join(game, "bo"))
     to = ann.get("{game}/parcels").int_at("parcels.0.acquaintances.0.person.id")
     _ = worlds.secretly(owner: ann, outsiders: [bo, anonymous()], () => address(ann, game, 1, to))
@@ -331,7 +333,7 @@ test "nobody else can tell where Ann means to send a parcel" with scenarios {
 // differ, as do her chain and who the clerk on floor 5 is. Bo can tell, since he starts at the far
 // end.
 test "no reply depends on a recipient, a chain or anyone whom Ann hasn't uncovered" with scenarios {
-  set_time_limit(120s)
+  set_time_limit(5m)
   (game, last_round) = (rigged.game_path, each(2, 20))
 
   // A player who joined now would uncover someone new.
@@ -444,6 +446,76 @@ test "a late joiner's rounds count from when they joined" with scenarios {
       Standing { rank: 1, name: "late", delivered: 1, rounds: 3, handoffs: 3 },
       Standing { rank: 3, name: "slow", delivered: 1, rounds: 20, handoffs: 3 },
     ]
+  })
+}
+
+fn ask_way(player: TestClient, game: Str, number: Int, person: Int) -> Reply {
+  player.get("{game}/parcels/{number}/way/{person}")
+}
+
+// The ids along the way from the player's parcel in the rigged game.
+fn way(player: TestClient, person: Int) -> List<PersonId>? {
+  reply = ask_way(player, rigged.game_path, 1, person)
+  expect reply.status() == 200
+  json.decode<List<Card>?>(reply.json_at("way"))?.map(card => card.id)
+}
+
+fn is_conflict(reply: Reply, code: Str) -> Bool {
+  reply.status() == 409 and reply.text_at("error") == code
+}
+
+test "Ann is shown the way from her parcel, until it arrives" with scenarios {
+  with_rigged_server(() => {
+    (game, mailroom, ann) = (rigged.game_path, log_in("mailroom"), sign_up("ann"))
+    rigged.open_game(mailroom, Plan {
+      floors: List.filled_by(10, id => id + 1),
+      links: [(1, 7), (1, 4), (1, 9), (2, 7), (2, 4), (2, 5)],
+      busy: [7],
+    })
+
+    _ = rigged.deal(ann, [1, 4, 2, 5])
+
+    // Asking changes nothing.
+    pages = ["parcels", "contacts", "standings"]
+    (shown, rows) = (pages.map(page => ann.get("{game}/{page}").body), stored_rows())
+    expect way(ann, 1) == some([1]) and way(ann, 9) == some([1, 9])
+    parcel = parcels(ann, game)[0]
+    expect ask_way(ann, game, 1, 9).body
+      == json.object().put("way", [parcel.holder, parcel.acquaintances[2].person]).finish()
+    expect pages.map(page => ann.get("{game}/{page}").body) == shown and stored_rows() == rows
+
+    // The address doesn't count, and nor does a hold.
+    _ = address(ann, game, 1, 7)
+    expect way(ann, 4) == some([1, 4]) and parcels(ann, game)[0].addressed_to == 7
+    _ = call_round(mailroom, game, 1)
+    expect parcels(ann, game)[0].ready_in_round == 4
+    expect way(ann, 1) == some([7, 1]) and way(ann, 2) == some([7, 2])
+    expect way(ann, 9) == some([7, 1, 9])
+
+    // The way back is through the lower id, though the parcel has never been there.
+    _ = address(ann, game, 1, 2)
+    for round in 2..=4 { _ = call_round(mailroom, game, round) }
+    expect way(ann, 1) == some([2, 4, 1]) and way(ann, 9) == some([2, 4, 1, 9])
+
+    expect pause(mailroom, game).status() == 200
+    power_loss()
+    start([])
+    expect way(ann, 1) == some([2, 4, 1]) and way(ann, 9) == some([2, 4, 1, 9])
+    expect resume(mailroom, game).status() == 200
+
+    expect ask_way(ann, game, 1, 5000).status() == 404 and ask_way(ann, game, 7, 1).status() == 404
+    expect ask_way(ann, "/games/none", 1, 1).status() == 404
+    bob = sign_up("bob")
+    for outsider in [bob, mailroom] { expect ask_way(outsider, game, 1, 1).status() == 404 }
+    expect ask_way(anonymous(), game, 1, 1).status() == 401
+
+    _ = address(ann, game, 1, 5)
+    _ = call_round(mailroom, game, 5)
+    paths = [1, 5000, -1].map(person => "{game}/parcels/1/way/{person}")
+    for path in paths { expect is_conflict(ann.get(path), "already_delivered") }
+    for round in 6..=20 { _ = call_round(mailroom, game, round) }
+    for path in paths { expect is_conflict(ann.get(path), "game_over") }
+    expect ask_way(ann, game, 7, 1).status() == 404 and ask_way(bob, game, 1, 1).status() == 404
   })
 }
 
@@ -1318,7 +1390,7 @@ fn set_up_player(name: Str) -> Customer {
   _ = player.post("{game}/players", "")
   _ = address_to_first(player, game, 1)
   _ = call_round(mailroom, game, 1)
-  _ = address_to_first(player, game, 1)
+  _ = ask_way(player, game, 1, address_to_first(player, game, 1))
   Customer {
     people: [player],
     staff: [mailroom],

@@ -13,11 +13,13 @@ import ./parcel { Parcel, Refusal }
 import ./standings { Standing, standings }
 import ./state { database, mailroom_role, Parcels, Player, State }
 import ./traffic { Traffic }
-import ./views { Contact, ParcelView, contacts, view_parcel }
+import ./views { Card, Contact, ParcelView, contacts, view_parcel }
+import ./ways { find_way }
 
 pub fn add_routes(edit router: http.Router<Text>) {
   router.write("POST /games/:game_id/players", join)
   router.read("GET /games/:game_id/parcels", list_parcels)
+  router.read("GET /games/:game_id/parcels/:number/way/:person", show_way)
   router.read("GET /games/:game_id/contacts", list_contacts)
   router.read("GET /games/:game_id/standings", list_standings)
   router.write("PUT /games/:game_id/parcels/:number/address", set_address)
@@ -107,6 +109,34 @@ fn list_contacts(caller: SignedIn<Text>, request: Request, game_id: Str) -> Cont
   })
 }
 
+data Way { way: List<Card>? }
+
+Way is Json { writes_null = true }
+
+fn show_way(
+  caller: SignedIn<Text>,
+  request: Request,
+  game_id: Str,
+  number: Int,
+  person: Int,
+) -> Way {
+  database.read(request, state => {
+    game = error.found(state.games.get(game_id))
+    viewer = access.viewer_for(caller)
+    parcel = access.parcel(state, viewer, game_id, number)
+    known = contacts(state.firm(game_id), access.parcels(state, viewer, game_id))
+    Way { way: trace_way(game, known, parcel, person) }
+  })
+}
+
+// Someone who isn't among the player's contacts can't be found, whether or not they exist.
+pub fn trace_way(game: Game, known: [Contact], parcel: Parcel, to: Int) -> List<Card>? {
+  if game.is_over() { fail game_over() }
+  if parcel.is_delivered() { fail explain(:already_delivered) }
+  contact = error.found(known.first_where(contact => contact.person.id == to))
+  find_way(known, parcel.holder(), contact.person.id)
+}
+
 data Standings is Json { standings: List<Standing> }
 
 fn list_standings(_: SignedIn<Text>, request: Request, game_id: Str) -> Standings {
@@ -166,10 +196,12 @@ pub fn steer(
 
   claim if succeeds { parcel.next == to and parcel.has_stayed(old parcel) }
 
-  if game.is_over() { fail error.conflict("this game is over", code: "game_over") }
+  if game.is_over() { fail game_over() }
   parcel.address(firm, to) catch refusal { fail explain(refusal) }
   view_parcel(game, firm, traffic, number, parcel)
 }
+
+fn game_over() -> error.Error { error.conflict("this game is over", code: "game_over") }
 
 fn explain(refusal: Refusal) -> error.Error {
   match refusal {

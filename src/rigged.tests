@@ -26,7 +26,12 @@ pub fn add_routes(edit router: http.Router<Text>) {
 }
 
 // `floors` has each person's floor, which is all that a description can tell them apart by.
-pub data Plan is Json { floors: List<Int>, links: List<(PersonId, PersonId)> }
+// Those who are `busy` sit on a parcel for two rounds.
+pub data Plan is Json {
+  floors: List<Int>,
+  links: List<(PersonId, PersonId)>,
+  busy: List<PersonId> = [],
+}
 
 data Chain is Json { chain: List<PersonId> }
 
@@ -44,6 +49,7 @@ fn save_firm(caller: Staff<Text>, request: Request, plan: Plan) -> Response {
   database.write(request, caller, (state, tx) => {
     var firm = small_firm(plan.floors.size, plan.links)
     for id, floor in plan.floors { firm.people[id].floor = floor }
+    for id in plan.busy { firm.people[id].busyness = 2 }
     state.games.insert("rigged", Game {
       ..Game("Rigged", 2, 20, :interval(3600), tx.now),
       chain_lengths: [3],
