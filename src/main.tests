@@ -519,6 +519,76 @@ test "Ann is shown the way from her parcel, until it arrives" with scenarios {
   })
 }
 
+test "a way keeps to what the player's own parcels have uncovered" with scenarios {
+  with_rigged_server(() => {
+    (game, mailroom, ann, bo) =
+      (rigged.game_path, log_in("mailroom"), sign_up("ann"), sign_up("bo"))
+    rigged.open_game(mailroom, Plan {
+      floors: [1, 2, 3, 4, 5, 6, 7],
+      links: [(0, 1), (1, 2), (2, 3), (3, 4), (0, 5), (5, 3), (4, 6)],
+    })
+
+    // Bo's parcel starts with 5, so he has seen the shortcut from 3 to 0.
+    _ = rigged.deal(ann, [0, 5, 3, 4])
+    _ = rigged.deal(bo, [5, 3, 4, 6])
+    refusal = ask_way(ann, game, 1, 5000)
+    for stranger in [2, 3, 4, 6, 7, -1, Int.max_value()] {
+      reply = ask_way(ann, game, 1, stranger)
+      expect reply.status() == 404 and reply.body == refusal.body
+    }
+
+    // Ann has met both 3 and 5, but not that they know each other.
+    walk_corridor(mailroom, ann, [1, 2])
+    expect way(ann, 3) == some([2, 3]) and way(ann, 5) == some([2, 1, 0, 5])
+    expect ask_way(ann, game, 1, 4).body == refusal.body
+
+    walk_corridor(mailroom, ann, [3])
+    expect way(ann, 0) == some([3, 5, 0]) and way(ann, 4) == some([3, 4])
+  })
+}
+
+test "the way to another parcel's holder is null, unless their contacts meet" with scenarios {
+  with_server(() => {
+    game = open_game(log_in("mailroom"))
+    ann = join(game, "ann")
+    hand = parcels(ann, game)
+    (first, last) = (hand[0], hand[2])
+    for other in hand[1..] {
+      expect not first.acquaintances.any(a => other.acquaintances.any(b => a.person == b.person))
+    }
+
+    expect ask_way(ann, game, 1, last.holder.id).body == `{"way":null}`
+    expect ask_way(ann, game, 3, last.holder.id).json_at("way") == json.encode([last.holder])
+
+    // Her contacts in one game are no use in another.
+    other_game = open_game(log_in("mailroom"))
+    expect ann.post("{other_game}/players", "").status() == 201
+    expect ask_way(ann, other_game, 3, last.holder.id).status() == 404
+  })
+}
+
+test "a way that's asked for during a round is from wholly before it or after" with scenarios {
+  set_time_limit(120s)
+  with_rigged_server(() => {
+    (game, mailroom, ann) = (rigged.game_path, log_in("mailroom"), sign_up("ann"))
+    rigged.open_game(mailroom, Plan { floors: [1, 2, 3, 4], links: [(0, 1), (1, 2), (2, 3)] })
+    _ = rigged.deal(ann, [0, 1, 2, 3])
+    _ = address(ann, game, 1, 1)
+    (back, onward, round) = simulate(
+      only: [],
+      () => tasks.all(
+        () => way(ann, 0),
+        () => ask_way(ann, game, 1, 2),
+        () => call_round(mailroom, game, 1),
+      ),
+    )
+
+    expect round.status() == 201 and holders(ann, game) == [1]
+    expect back == some([0]) or back == some([1, 0])
+    expect onward.status() == 404 or onward.body == ask_way(ann, game, 1, 2).body
+  })
+}
+
 fn newest_round(player: TestClient) -> Int { player.get("/games").int_at("games.0.round") }
 
 test "rounds come at their usual times until the game is over" with scenarios {
