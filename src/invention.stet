@@ -20,7 +20,7 @@ const wing_size = team_size * teams_per_wing
 const floor_size = wing_size * wings_per_floor
 pub const headcount = floor_size * floor_count
 
-spec fn are_mutual(people: [Person]) -> Bool {
+pub spec fn are_mutual(people: [Person]) -> Bool {
   every id in 0..people.size {
     every other in people[id].knows { other < people.size and people[other].knows.has(id) }
   }

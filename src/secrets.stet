@@ -4,9 +4,9 @@ import error
 import ./firm { Firm, PersonId }
 import ./game { Game }
 import ./parcel { Parcel }
-import ./playing { steer }
+import ./playing { steer, trace_way }
 import ./traffic { Traffic }
-import ./views { ParcelView, contacts, has_held, holders_who_know, uncovered, view_parcel }
+import ./views { Card, ParcelView, contacts, has_held, holders_who_know, uncovered, view_parcel }
 
 pub data World { firm: Firm, traffic: Traffic, parcel: Parcel }
 
@@ -125,4 +125,39 @@ pub fn contacts_keep_secrets(
   }
 
   proof_only(if look_alike { first == second } else { true })
+}
+
+type WayOutcome = replied(List<Card>?) | refused(error.Error)
+
+fn outcome_of_asking(
+  game: Game,
+  firm: Firm,
+  parcels: [Parcel],
+  parcel: Parcel,
+  to: Int,
+) -> WayOutcome {
+  :replied(trace_way(game, firm, parcels, parcel, to) catch refusal { return :refused(refusal) })
+}
+
+// Whomever a player asks the way to, the reply or the refusal tells no more than their contacts do.
+pub fn way_keeps_secrets(
+  game: Game,
+  a: World,
+  a_parcels: [Parcel],
+  b: World,
+  b_parcels: [Parcel],
+  to: Int,
+) -> ProofOnly<Bool> fails nothing {
+  claim result
+
+  have_same_contacts = contacts(a.firm, a_parcels) == contacts(b.firm, b_parcels)
+  first = outcome_of_asking(game, a.firm, a_parcels, a.parcel, to)
+  second = outcome_of_asking(game, b.firm, b_parcels, b.parcel, to)
+  proof_only(
+    if have_same_contacts and a.parcel.looks_like(b.parcel) {
+      identical(first, second)
+    } else {
+      true
+    }
+  )
 }

@@ -195,7 +195,7 @@ pub spec fn uncovered(firm: Firm, parcels: [Parcel], below: Int) -> [Int] {
     .filter(id => has_held(parcels, id) or holders_who_know(firm, parcels, id).size > 0)
 }
 
-spec fn Contact.is_right(self, firm: Firm, parcels: [Parcel]) -> Bool {
+pub spec fn Contact.is_right(self, firm: Firm, parcels: [Parcel]) -> Bool {
   @person.id < firm.people.size
     and @person.is_of(firm.people[@person.id])
     and @known_by.map(other => Int(other)) == holders_who_know(firm, parcels, @person.id)
