@@ -53,6 +53,10 @@ colleagues from comparing notes.
   who knows many members, but they're all busy.
 - A parcel's `ready_at` says when to come back: it's the time of the first round to come in which it
   could move. It's null if the parcel isn't traveling, or if the game is paused or ends first.
+- If you spot someone useful among your contacts, ask for the `way` from a parcel to them, and then
+  address each handoff yourself. It's the way with the fewest handoffs through what your parcels
+  have uncovered, so one of each two people along it has held one of them. The firm may have a
+  shorter one that you haven't found. It takes no account of holds or of the parcel's address.
 - Most deliveries wins. Ties go to the fewest rounds that those parcels took, and then the fewest
   handoffs.
 
@@ -88,6 +92,7 @@ Bodies are JSON. All but the first two need `Authorization: Bearer TOKEN`.
 | `POST /games/:id/players` | Joins a game, and returns your parcels. The mailroom gets 403 `mailroom_cannot_play` |
 | `GET /games/:id/parcels` | Your parcels, each with its `description`, `holder`, `acquaintances` and `route`, and its `shortest_chain` once delivered |
 | `PUT /games/:id/parcels/:number/address` | Addresses a parcel, with `{to: person's id}`. `DELETE` keeps it where it is |
+| `GET /games/:id/parcels/:number/way/:person` | `{way}`: the people from the parcel's holder to the contact with that id, each in the form of a `holder`. Among equally short ways, it's the one whose second person has the lowest id, then the third, and so on. It's null if your contacts show no way. A finished game gets 409 `game_over`, or else a delivered parcel `already_delivered`, and then anyone who isn't your contact gets 404 |
 | `GET /games/:id/contacts` | Everyone whom your parcels have uncovered, and which holders know them |
 | `GET /games/:id/standings` | Each player's rank and totals |
 | `POST /invitations` | Mailroom only. Invites `{name}`, and returns `{name, code}`. It replaces any earlier code for that name. A name that sign-up would refuse gets 400 `bad_name` or 409 `taken` |
@@ -126,6 +131,7 @@ address is applied again, and a repeated join gets `already_joined`.
   player, parcel or overuse. So it changes no route, address, hold or score.
 - Only the code that serves a parcel's own player, mail rounds, the store's rules and the standings
   can look inside a stored parcel.
+- Asking for a way saves nothing. The compiler checks that of every `GET`.
 - Only the mailroom's routes can have the store keep a reply under an idempotency key.
 
 **Proved, of the functions that the routes call:**
@@ -157,6 +163,13 @@ address is applied again, and a repeated join gets `already_joined`.
   but its route, its holder's acquaintances and a revealed chain, though those acquaintances' holds
   count rivals' parcels. Apart from the firm's size, the contacts depend on nothing about anyone who
   isn't listed, nor on whom a contact knows unless they've held a parcel. See src/secrets.stet.
+- A way can be asked for exactly when the game isn't over, the parcel hasn't arrived and the person
+  is a contact. It runs from the holder to that person, and shows only contacts. Given that
+  acquaintance is mutual, each person on it knows the next, no chain that the player has uncovered
+  is shorter or wins the tie, and it's null only if there's no such chain. Which refusal comes first
+  is only tested.
+- Until a parcel is delivered, the way from it, or the refusal, is the same in any two firms and
+  deals that give the player the same contacts, route and hints. So it tells them nothing new.
 - A parcel adds nothing to a score until it's delivered, and then adds the rounds since its deal.
 
 That each handler passes these functions the right game and parcels, and sends their answer and
