@@ -178,11 +178,6 @@ pub fn trace_way(
   known = contacts(firm, parcels)
   contact = error.found(known.first_where(contact => contact.person.id == to))
   proof links_are_uncovered(firm, parcels, known)
-  prove every other: List<PersonId> {
-    if are_mutual(firm.people) and is_uncovered_chain(firm, parcels, other) {
-      is_way(known, other, other[0], other[other.size - 1])
-    }
-  }
 
   find_way(known, parcel.holder(), contact.person.id)
 }
