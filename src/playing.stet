@@ -18,7 +18,7 @@ import ./traffic { Traffic }
 import ./views {
   Card, Contact, ParcelView, card, contacts, has_held, holders_who_know, uncovered, view_parcel,
 }
-import ./ways { are_linked, find_way, is_as_good, is_way }
+import ./ways { are_linked, find_way, is_as_good }
 
 pub fn add_routes(edit router: http.Router<Text>) {
   router.write("POST /games/:game_id/players", join)
