@@ -118,8 +118,8 @@ address is applied again, and a repeated join gets `already_joined`.
   Each is saved with a real chain of that length to its recipient, and no chain is shorter. Its
   description fits the recipient and nobody else. So rivals' shortest chains are equally long.
 - The mailroom is never dealt a parcel.
-- A sign-up only begins once its request has passed the check of a code for that name. No route uses
-  the sign-in library's other ways to make or rename an account.
+- A sign-up only begins once its code has been checked for that name. No other route makes or
+  renames an account. For inviting, which tries the name on a throwaway account, that's only tested.
 - A game's firm and chain lengths never change, and nor do a parcel's recipient, chain and hints.
   A parcel is only removed along with its player.
 - A parcel is only addressed by its own player, to someone whom its holder knows, until it arrives.
@@ -127,28 +127,25 @@ address is applied again, and a repeated join gets `already_joined`.
   hold has run out.
 - A game's rounds are made one at a time, in order, and only a round changes who counts as overused.
 - While a game is paused, no round is made.
-- Pausing, resuming or changing a timetable changes no game's round or number of rounds, and no
-  player, parcel or overuse. So it changes no route, address, hold or score.
+- Pausing, resuming or changing a timetable costs nobody a round, and changes no route, address,
+  hold or score. The proof leaves out a repeat, such as pausing a game that's already paused.
 - Only the code that serves a parcel's own player, mail rounds, the store's rules and the standings
   can look inside a stored parcel.
-- Asking for a way saves nothing. The compiler checks that of every `GET`.
-- Only the mailroom's routes can have the store keep a reply under an idempotency key.
+- Asking for a way saves nothing.
 
 **Proved, of the functions that the routes call:**
-- A code passes the check exactly when its hash is the one that's saved for the name. The change
-  that makes an account checks it again and removes that invitation, and no other, so no invitation
-  makes two accounts.
-- Acquaintance is mutual in an invented firm, and a hand is dealt to different recipients.
+- A code is accepted exactly when it matches the name's saved invitation. Making the account uses up
+  that invitation, and no other, so no invitation makes two accounts.
+- Acquaintance is mutual in an invented firm. A player's parcels are for different people.
 - While a game lasts and a parcel hasn't arrived, addressing it to any acquaintance is accepted.
 - A round moves every parcel that's addressed and ready. Its new hold is the receiver's busyness
-  plus up to 3 for the traffic recorded before that round, so parcels that arrive together don't
-  slow each other. That a round records all of its handoffs as traffic is only tested.
-- With `round_seconds`, a round or a resumption sets the next for one of the game's usual times
-  that's at least half an interval away, and less than one and a half.
-- With a timetable, the next round is always set for a mail time that's at least 30 minutes away.
-  The exceptions are that a new timetable may keep a mail time that was already set, and that a round
-  made in the minute it was due counts from that time. That it's the *first* such time, and when a
-  time is kept, are only tested.
+  plus up to 3 for overuse in earlier rounds, so parcels that arrive together don't slow each other.
+  That every handoff is counted toward overuse is only tested.
+- With `round_seconds`, a game's usual times don't drift. After a round or on resuming, the next
+  round is at least half an interval away, and less than one and a half.
+- With a timetable, the next round is set for a mail time, with 30 minutes' notice. After a round
+  that's under a minute late, those count from when it was due. A new timetable may instead keep the
+  time that was already set. Picking the *first* such time, and when to keep one, are only tested.
 - A game with a timetable makes a round by itself only at a mail time, or up to ten minutes after.
   That any game does make its rounds when they're due is only tested.
 - A schedule has each remaining round once, in order, and none in a pause. A parcel has a `ready_at`
@@ -158,32 +155,39 @@ address is applied again, and a repeated join gets `already_joined`.
   contains each hint. While it travels, it offers all of the holder's acquaintances and nobody else.
   The shortest chain is there exactly when it has been delivered.
 - The contacts are exactly the parcels' holders, past and present, and the people whom they know.
-- A parcel's view, and the reply or refusal on addressing it, are the same whoever its recipient is
-  and whatever its chain is, given its hints and length, until it's delivered. They depend on nobody
-  but its route, its holder's acquaintances and a revealed chain, though those acquaintances' holds
-  count rivals' parcels. Apart from the firm's size, the contacts depend on nothing about anyone who
-  isn't listed, nor on whom a contact knows unless they've held a parcel. See src/secrets.stet.
 - A way can be asked for exactly when the game isn't over, the parcel hasn't arrived and the person
-  is a contact. It runs from the holder to that person, and shows only contacts. Given that
-  acquaintance is mutual, each person on it knows the next, no chain that the player has uncovered
-  is shorter or wins the tie, and it's null only if there's no such chain. Which refusal comes first
-  is only tested.
-- Until a parcel is delivered, the way from it, or the refusal, is the same in any two firms and
-  deals that give the player the same contacts, route and hints. So it tells them nothing new.
-- A parcel adds nothing to a score until it's delivered, and then adds the rounds since its deal.
+  is a contact. Which refusal comes first is only tested.
+- A way runs from the holder to that person, shows only contacts, and each of them knows the next.
+- A way is the shortest, with ties going to the lowest ids, that uses only links to or from someone
+  who has held one of your parcels. It's null only if there's none. The firm may have a shorter one,
+  and so may a chain that delivery has revealed. This rule and the last assume that acquaintance is
+  mutual, as it is in an invented firm.
+- Until a parcel is delivered, viewing it, addressing it or asking for a way tells you nothing about
+  its recipient or its chain but the hints and the chain's length. That goes for refusals too.
+- A parcel's view tells you about nobody but those on its route, its holder's acquaintances and a
+  revealed chain, though the holds count rivals' parcels. The contacts tell you nothing about
+  strangers, or whom someone knows before they've held your parcel. A way tells you no more than the
+  contacts do. See src/secrets.stet.
+- A parcel adds nothing to a score until it's delivered. It then adds one delivery, its handoffs and
+  the rounds from its deal to its delivery.
 
 That each handler passes these functions the right game and parcels, and sends their answer and
-nothing more, is only tested. The proofs take the store and sign-in libraries and the zones' data on
-trust. They don't rule out a panic, or say anything of how long a reply takes.
+nothing more, is only tested. So is reading a timetable: which ones are accepted, and that the mail
+times are on the days and at the times that the mailroom sent. The proofs take the store and sign-in
+libraries and the zones' data on trust. They don't rule out a panic, or say anything of how long a
+reply takes.
 
 **Checked on every change:** only the mailroom makes or replaces an invitation, opens or removes a
 game, pauses or resumes it, changes its timetable, or makes a round before it's due or outside its
 mail times, and there are at most 100 games of 500 players.
 
-**Only tested:** that a code appears only in the reply to the mailroom; that an invitation and an
-account agree on which spellings are the same name; what removing an account takes with it; that
-older data still opens; which timetables are accepted; that dealing always finds a parcel, and that
-nobody is dealt twice; that the hints can be steered by; an acquaintance's `shares`; the standings'
-totals and order; and what survives races, crashes and a failing disk. For the secrets, a test plays
-one scene in two small firms that differ only in what a player hasn't uncovered, and compares the
-replies of every route but joining a game.
+**Only tested:**
+- A code appears only in the reply to the mailroom.
+- An invitation and an account agree on which spellings are the same name.
+- Removing an account takes its sessions, seats and parcels with it.
+- A player's replies aren't stored under their idempotency keys.
+- Dealing always finds a parcel, nobody is dealt twice, and the hints are enough to steer by.
+- An acquaintance's `shares` are right, and so are the standings' totals and order.
+- Older data still opens, and the data survives races, crashes and a failing disk.
+- Whole replies keep the secrets. A test plays one scene in two small firms that differ only in what
+  a player hasn't uncovered, and compares the replies of every route but joining a game.
