@@ -44,3 +44,41 @@ The program does these on purpose, or at least breaks no written rule. The worst
    until the server was started with a new name. A code that it had given out still worked.
 7. **A full game still shows `takes_players: true`.** The 501st player then gets 409 `conflict`,
    "This game is full."
+
+## 2027-01-09, at 7ed1eb3
+
+**No bug found.** This review looked where the one above didn't, and left out what's called proved.
+
+### What was tried
+All of it was on the built server, but for the last line.
+- A mail time on the real clock. 100 games that shared it had each made one round 3 seconds later.
+  With the server stopped or frozen, the round was made 590 s late, and put off at 610 s.
+  A minute before, sending the timetable again kept the round, and a pause and resume put it off.
+- 100 games with a round every second made all 40 rounds, none early and none skipped. One player's
+  flood on 800 connections delayed no round by an interval, and a rival by at most 0.2 s.
+- Upgrades from builds of 4cb7904 and 3f9910c, with two games of over 40 players, each killed at 60
+  moments as it started. Nothing was lost. The old builds refused newer data, and left it whole.
+- 60 kills and stops just after removing an account, amid addresses and new games. All 25,808
+  confirmed addresses survived, and each removed player left the standings of all five games.
+- A disk that refuses writes, full memory, and 150 copies of a data folder in use, which all opened.
+- Three games that 500 players joined at once and played by the hints, which uncovered each whole
+  firm. The links, `shares` and team leads were as README.md says, and each sentence fit one person.
+- About 6,400 sign-ups in another spelling than the invited one. The mailroom could remove each
+  account by the name that it had invited, and no spelling of that account's name got `not_invited`.
+- Idempotency keys on signing up, in and out and on leaving, odd paths, methods and JSON, and
+  thousands of refused sign-ups, which didn't shut out the next. No code, token or password that was
+  searched for was in the log or the data.
+- In a simulation, 60 rounds of office hours across Easter, each made when its schedule said.
+
+### For the owner to decide
+These are besides the seven above, and break no written rule. The worst comes first.
+1. **Everyone is logged out partway through a game.** A session ends 30 days after its login,
+   however much it's used, and neither README.md nor NOTES.md says so. With README.md's timetable, a
+   player who signed up as the game opened got 401 before round 42 of 60. Logging in again works,
+   but one who has forgotten their password by then loses their parcels (3 above).
+2. **`GET /healthz` says 200 while nothing can be saved.** With the disk refusing writes, no round
+   was made, and joining, pausing and removing an account got 507. A monitor wouldn't notice. Play
+   went on by itself once there was room.
+3. **A code outlasts its name becoming a mailroom's.** After inviting "boss" and then starting with
+   `MAILROOM_NAME=boss`, `DELETE /accounts/boss` got 403 and left the code. Once that account had
+   deleted itself, the code made a player called "boss".
