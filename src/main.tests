@@ -1015,7 +1015,7 @@ test "a game from before there were timetables carries on" with scenarios {
     start([])
 
     // A scene can't check a real password's hash, so she uses the session that she had.
-    ann = as_user("ann").with_header("authorization", "Bearer [REDACTED]")
+    ann = with_token("ann", "[REDACTED]")
     shown = ann.get("/games")
     expect shown.json_at("games.0")
       == `{"id":"0664a3096b42187d45b4e569e289d25d","name":"Winter post","chain_lengths":[3,4],"takes_players":true,"round":1,"rounds":20,"round_seconds":3600,"timetable":null,"paused":false,"next_round_at":"2027-01-09T14:27:40.735Z"}`
@@ -1382,12 +1382,39 @@ test "only the mailroom removes an account, and its sessions, seats and parcels 
   })
 }
 
+fn start_as(name: Str) {
+  start(["MAILROOM_NAME={name}", "MAILROOM_PASSWORD={name} password"])
+}
+
+fn with_token(name: Str, token: Str) -> TestClient {
+  as_user(name).with_header("authorization", "Bearer {token}")
+}
+
+// The program of commit f7ba930 saved these, with its firm cut down to eight people. `mailroom`
+// opened a game named "a\nb", which Ann joined, and invited "Clerk". Then the server was started
+// with the name `clerk`.
+const two_mailrooms = embed "../test/two_mailrooms/"
+
+// The sessions in that data.
+data OldSessions { mailroom: TestClient, clerk: TestClient, ann: TestClient }
+
+fn with_two_mailrooms(scene: fn(OldSessions)) {
+  scenarios.run(main, autostart: false, () => {
+    for (name, bytes) in two_mailrooms { write_file("data/{name}", bytes) }
+    move_clock(utc("01-09 18:00") - Clock.now())
+    start_as("clerk")
+    scene(OldSessions {
+      mailroom: with_token("mailroom", "s_3cb60a811ff7fa1b29b47a363c45a1af"),
+      clerk: with_token("clerk", "s_c1801af60b167b6c2c0958bb2e5420be"),
+      ann: with_token("ann", "s_b8f3dd28079413058f5836a626d4dc67"),
+    })
+  })
+}
+
 test "one mailroom can't remove another" with scenarios {
-  with_server(() => {
-    power_loss()
-    start(["MAILROOM_NAME=clerk", "MAILROOM_PASSWORD=clerk password"])
-    expect log_in("clerk").delete("/accounts/MAILROOM").status() == 403
-    expect log_in("mailroom").delete("/accounts/clerk").status() == 403
+  with_two_mailrooms(sessions => {
+    expect sessions.clerk.delete("/accounts/MAILROOM").status() == 403
+    expect sessions.mailroom.delete("/accounts/clerk").status() == 403
   })
 }
 

@@ -1,0 +1,3 @@
+
+1230954953 7568 6 3 6901
+
