@@ -64,10 +64,11 @@ fn sign_up(name: Str) -> TestClient {
   as_user(name).with_login(anonymous().post("/join", body, :form))
 }
 
-fn log_in(name: Str) -> TestClient {
-  as_user(name)
-    .with_login(anonymous().post("/login", "name={name}&password={name}+password", :form))
+fn send_login(name: Str) -> Reply {
+  anonymous().post("/login", "name={name}&password={name}+password", :form)
 }
+
+fn log_in(name: Str) -> TestClient { as_user(name).with_login(send_login(name)) }
 
 // Opens a game of 20 hourly rounds, and returns its path.
 fn open_game(mailroom: TestClient) -> Text {
@@ -1415,6 +1416,50 @@ test "one mailroom can't remove another" with scenarios {
   with_two_mailrooms(sessions => {
     expect sessions.clerk.delete("/accounts/MAILROOM").status() == 403
     expect sessions.mailroom.delete("/accounts/clerk").status() == 403
+  })
+}
+
+test "a new mailroom replaces the old one, and a start that makes no account removes none"
+    with scenarios {
+  with_server(() => {
+    mailroom = log_in("mailroom")
+    game = open_game(mailroom)
+    (ann, bobs_code) = (join(game, "ann"), code_for("bob"))
+
+    start_as("post")
+    expect mailroom.get("/games").status() == 401 and mailroom.delete(game).status() == 401
+    expect send_login("mailroom").status() == 401
+
+    post = log_in("post")
+    expect call_round(post, game, 1).status() == 201 and holders(ann, game).size == 3
+    expect send_sign_up("bob", bobs_code).status() == 200
+    expect post.delete("/accounts/mailroom").status() == 404
+    expect post.delete("/accounts/post").status() == 403
+
+    for (name, password) in [
+      ("post", "post password"),
+      ("mailroom", "mailroom password"),
+      ("ann", "ann password"),
+      ("clerk", "short"),
+      ("", ""),
+    ] {
+      start(["MAILROOM_NAME={name}", "MAILROOM_PASSWORD={password}"])
+      expect invite(post, "cy").status() == 201
+      expect send_login("mailroom").status() == 401
+      expect anonymous().post("/login", "name=clerk&password=short", :form).status() == 401
+      expect ann.post("/games", `{"name":"Ann's post"}`).status() == 403
+    }
+  })
+}
+
+test "older data keeps both of its mailrooms until the next replacement" with scenarios {
+  with_two_mailrooms(sessions => {
+    mailrooms = [sessions.mailroom, sessions.clerk]
+    for mailroom in mailrooms { expect invite(mailroom, "bob").status() == 201 }
+
+    start_as("post")
+    for mailroom in mailrooms { expect mailroom.get("/games").status() == 401 }
+    expect sessions.ann.get("/games").status() == 200
   })
 }
 

@@ -1,10 +1,9 @@
 // Plays the largest game on the built server, with real sockets, files and time.
 import exec
 import json { Json }
-import tasks
 import time { Date }
 import web
-import ./built { enter, start }
+import ./built { enter, start, wait_until }
 
 data Invitation is Json { code: Text }
 data Game is Json { id: Text, round: Int }
@@ -46,14 +45,6 @@ fn largest_timetable(monday: Date) -> Text {
       List.filled_by(100, week => Date.from_day_number(monday.day_number() + 7 * week)),
     )
     .finish()
-}
-
-fn wait_until<E>(problem: Literal, is_done: fn() -> Bool fails E) {
-  deadline = Clock.monotonic() + 30s
-  while not is_done() {
-    if Clock.monotonic() > deadline { panic(problem) }
-    _ = tasks.sleep(200ms)
-  }
 }
 
 fn main() {

@@ -6,7 +6,7 @@ import exec
 import io
 import json { Json }
 import web
-import ./built { enter, start }
+import ./built { enter, start, wait_until }
 
 data Game is Json { id: Text }
 data Games is Json { games: List<Game> }
@@ -22,6 +22,8 @@ data Parcel is Json {
 }
 
 data Hand is Json { parcels: List<Parcel> }
+data Standing { name: Text }
+data Standings is Json { standings: List<Standing> }
 data Refusal is Json { error: Text }
 
 const old_files = embed "before_invitations/"
@@ -44,7 +46,7 @@ fn check_hand(player: web.Client, game: Str, dealt: List<(Int, Text)>) {
 fn main() {
   io.make_folders("data")
   for (name, bytes) in old_files { io.save("data/{name}", bytes) }
-  server = start()
+  var server = start()
 
   (dee, mailroom) = (enter("login", "dee"), enter("login", "mailroom"))
   game = dee.get_json<Games>("/games").games[0].id
@@ -65,6 +67,13 @@ fn main() {
       panic("the mailroom wasn't refused a seat")
     }
   }
+
+  // Its hand goes when it's replaced.
+  _ = exec.stop(server, :kill, 0s)
+  server = start("post")
+  wait_until("a replaced mailroom kept its seat", () => {
+    dee.get_json<Standings>("/games/{game}/standings").standings == [Standing { name: "dee" }]
+  })
 
   if exec.stop(server, :term, 10s) is not :exited(0) { panic("the server didn't stop cleanly") }
 }
