@@ -1463,6 +1463,109 @@ test "older data keeps both of its mailrooms until the next replacement" with sc
   })
 }
 
+// A name, in one of two spellings. There are few, so that steps often share one.
+data DrawnName { name: AccountName, is_upper: Bool }
+type AccountName = mailroom | boss | zoe
+
+fn DrawnName.spelling(self) -> Text {
+  name = if @name is :zoe { "zo\u{eb}" } else { @name.name }
+  if @is_upper { unicode.nfd(unicode.upper(name)) } else { name }
+}
+
+type AccountStep =
+  | start(DrawnName)
+  | start_with_bad_password(DrawnName)
+  | sign_up(DrawnName)
+  | leave(AccountName)
+
+type AccountSteps = List<AccountStep> where it.size <= 10
+
+// Who should be able to get in, from the words of README.md and NOTES.md.
+data AccountModel {
+  sessions: Map<AccountName, TestClient> = Map(),
+  ended: List<TestClient> = [],
+  mailroom: AccountName? = none,
+  past_mailrooms: Set<AccountName> = Set(),
+}
+
+fn login_for(name: AccountName) -> Reply {
+  spelling = DrawnName { name, is_upper: false }.spelling()
+  body = json.object().put("name", spelling).put("password", "a long password")
+  anonymous().post("/login", body.finish())
+}
+
+fn AccountModel.remove(edit self, name: AccountName) {
+  @ended.push(@sessions.swap_remove(name) else return)
+  if @mailroom == name { @mailroom = none }
+}
+
+fn AccountModel.play(edit self, step: AccountStep) {
+  match step {
+    :start(drawn) => {
+      start(["MAILROOM_NAME={drawn.spelling()}", "MAILROOM_PASSWORD=a long password"])
+      if @sessions.has(drawn.name) or @past_mailrooms.has(drawn.name) { return }
+      if @mailroom is some(earlier) { @remove(earlier) }
+      @mailroom = drawn.name
+      @past_mailrooms.add(drawn.name)
+      @sessions[drawn.name] = anonymous().with_login(login_for(drawn.name))
+    }
+    :start_with_bad_password(drawn) => {
+      if @sessions.is_empty() { return }  // With no accounts, the server wouldn't start.
+      start(["MAILROOM_NAME={drawn.spelling()}", "MAILROOM_PASSWORD=short"])
+    }
+    :sign_up(drawn) => {
+      if @sessions.has(drawn.name) { return }
+      code = invite(@sessions[@mailroom else return], drawn.spelling()).text_at("code")
+      @sessions[drawn.name] = anonymous().with_login(send_sign_up(drawn.spelling(), code))
+    }
+    :leave(name) => {
+      session = @sessions.get(name) else return
+      expect session.call("DELETE", "/me", `{"password":"a long password"}`).status() == 204
+      @remove(name)
+    }
+  }
+}
+
+test "whatever starts there have been, only players and the latest mailroom get in" (
+  steps: AccountSteps,
+) with scenarios {
+  set_time_limit(120s)
+  scenarios.run(main, autostart: false, () => {
+    var model = AccountModel {}
+    model.play(:start(DrawnName { name: :mailroom, is_upper: false }))
+    for step in steps {
+      model.play(step)
+      for session in model.ended { expect session.get("/games").status() == 401 }
+      for name in AccountName.all {
+        expect login_for(name).status() == if model.sessions.has(name) { 200 } else { 401 }
+      }
+
+      for name, session in model.sessions {
+        expect session.delete("/games/none").status()
+          == if model.mailroom == name { 404 } else { 403 }
+      }
+    }
+  })
+}
+
+test "whatever fails, a mailroom is wholly replaced or not at all" with scenarios {
+  set_time_limit(120s)
+  with_server(() => {
+    (mailroom, ann) = (log_in("mailroom"), sign_up("ann"))
+    simulate(() => start_as("post"))
+
+    // This start can't finish the job, since it has no name.
+    power_loss()
+    start(["MAILROOM_NAME="])
+    is_replaced = send_login("post").status() == 200
+    for reply in [mailroom.get("/games"), send_login("mailroom")] {
+      expect reply.status() == if is_replaced { 401 } else { 200 }
+    }
+
+    expect ann.get("/games").status() == 200
+  })
+}
+
 test "the mailroom can cancel the code or remove the account of any name" with scenarios {
   with_server(() => {
     (mailroom, other) = (log_in("mailroom"), code_for("dee"))
