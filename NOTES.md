@@ -28,13 +28,17 @@
 14. A way runs from my parcel's holder to the person I asked for, and each person on it knows the
     next.
 15. Asking for a way changes nothing: no address, route, hold, contact or score.
+16. Once the mailroom has been replaced, no earlier mailroom's password or token works, and no crash
+    leaves a replacement half done.
 
 ## Other rules
 - A round makes one handoff for each parcel, so all of a player's parcels can move together.
 - Overuse is shared by all of a game's players, though it lets them notice a rival's parcel.
 - A parcel that never arrives reveals nothing, even after the game.
 - Entry closes halfway, and a late joiner isn't promised time to deliver.
-- The mailroom may delete its own account.
+- The mailroom may delete its own account. One that's replaced goes as if it had, so its name can be
+  given to a player, but never to a mailroom again.
+- Older data with several mailrooms keeps them until the next replacement.
 - A parcel's first holder never sits on it, so rivals start alike.
 - Parcels that reach someone in the same round don't slow each other, so no player goes first.
 - One player's parcels are for different people, but rivals may happen to share a recipient.
@@ -49,7 +53,8 @@
 - One network address may make about 600 sign-ups an hour, even with codes.
 - Case doesn't matter in a name, and an account keeps the spelling that it signed up with.
 - Accounts from before there were invitations keep working, until they're deleted or removed.
-- Where older data has the mailroom seated in a game, it keeps that hand and can play it.
+- Where older data has the mailroom seated in a game, it keeps that hand and can play it, until it's
+  replaced.
 - A late joiner's rounds are counted from when they joined.
 - A round that the mailroom calls counts as one of the game's rounds, and may be at any hour.
 - With `round_seconds`, a game's usual times are that far apart from its opening, day and night.

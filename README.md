@@ -12,8 +12,13 @@ from acquaintance to acquaintance, knowing only that one is for, say, *"An audit
 
 It listens on `HOST` and `PORT` (127.0.0.1:8080), and keeps its data in the folder `DATA` (data/).
 The two settings above create the mailroom's account, once for each name. They don't reset its
-password or bring it back once it's deleted, so to replace it, start with a new name. In another
-terminal:
+password or bring it back once it's deleted, so to replace it, start with a new name. That removes
+every earlier mailroom's account in the same step, and keeps the games and the players.
+
+A start with no name, a name that a mailroom has had before, a player's name or a refused password
+makes no account and removes none. So after a replacement, check that the new name can log in.
+
+In another terminal:
 
 ```sh
 api=127.0.0.1:8080
@@ -185,6 +190,7 @@ mail times, and there are at most 100 games of 500 players.
 - A code appears only in the reply to the mailroom.
 - An invitation and an account agree on which spellings are the same name.
 - Removing an account takes its sessions, seats and parcels with it.
+- A new mailroom's account shuts out every earlier one, and no crash leaves that half done.
 - A player's replies aren't stored under their idempotency keys.
 - Dealing always finds a parcel, nobody is dealt twice, and the hints are enough to steer by.
 - An acquaintance's `shares` are right, and so are the standings' totals and order.

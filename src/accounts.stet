@@ -1,4 +1,4 @@
-// Signing up, logging in, leaving and being removed.
+// The mailroom's account, and signing up, logging in, leaving and being removed.
 import error
 import server/account
 import server/http { Anyone, NoLimit, Request, Response, SignedIn, Staff }
@@ -6,7 +6,7 @@ import server/members
 import server/verbs { Verbs }
 import ./invitations
 import ./names { name_in, name_key }
-import ./state { database, State }
+import ./state { database, mailroom_role, State }
 
 pub fn add_routes(edit router: http.Router<Text>) {
   router.write("POST /logout", log_out)
@@ -20,6 +20,25 @@ pub fn add_routes(edit router: http.Router<Text>) {
   })
 
   members.on_removed(edit router, database, State.remove_member)
+}
+
+// Makes the mailroom's account if the settings have a new name. Every earlier one goes in the same
+// change, so no crash can leave both or neither.
+pub fn set_up_mailroom() {
+  members.add_admin_from_env_with(
+    "MAILROOM_NAME",
+    "MAILROOM_PASSWORD",
+    database,
+    mailroom_role,
+    (draft, newest) => {
+      for member in draft.tx.members.list().items {
+        if member.role < mailroom_role or member.id == newest.id { continue }
+
+        // No mailroom outranks another, but whoever starts the server does.
+        members.remove_account(edit draft.tx, member.id, members.allowed_by_app(), database)
+      }
+    },
+  )
 }
 
 // server/members limits these two itself, and a code is too long to guess. Give any other route

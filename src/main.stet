@@ -80,7 +80,7 @@ fn main() {
   // Check the settings first, since opening the data may upgrade it, and that can't be undone.
   http_config.validate(host)
   with saved_state.Store = database.open() {
-    members.add_admin_from_env("MAILROOM_NAME", "MAILROOM_PASSWORD", database, mailroom_role)
+    accounts.set_up_mailroom()
     cores.each(config.core_count(port), _ => {
       http.serve(
         host,

@@ -32,7 +32,7 @@ fn rigged_main() -> u8 {
 
 fn serve_rigged() {
   with saved_state.Store = database.open() {
-    members.add_admin_from_env("MAILROOM_NAME", "MAILROOM_PASSWORD", database, mailroom_role)
+    accounts.set_up_mailroom()
     http.serve(
       "127.0.0.1",
       scenarios.port,
