@@ -1452,6 +1452,17 @@ test "a new mailroom replaces the old one, and a start that makes no account rem
   })
 }
 
+test "a replaced mailroom doesn't come back in another spelling" with scenarios {
+  (first, again) = each(("desk", "DESK"), ("zo\u{eb}", "ZO\u{cb}"), ("zo\u{eb}", "zoe\u{308}"))
+  with_server(() => {
+    for name in [first, "post"] { start_as(name) }
+    (post, since) = (log_in("post"), checkpoint())
+    start_as(again)
+    expect send_login(again).status() == 401 and invite(post, "ann").status() == 201
+    expect since.was_logged("give a new name")
+  })
+}
+
 test "older data keeps both of its mailrooms until the next replacement" with scenarios {
   with_two_mailrooms(sessions => {
     mailrooms = [sessions.mailroom, sessions.clerk]
