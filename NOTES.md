@@ -38,6 +38,8 @@
 - Entry closes halfway, and a late joiner isn't promised time to deliver.
 - The mailroom may delete its own account. One that's replaced goes as if it had, so its name can be
   given to a player, but never to a mailroom again.
+- That goes for any spelling of the name. Of a mailroom that was made before replacements removed
+  accounts, and that deleted itself, only the spellings that differ in ASCII case are remembered.
 - Older data with several mailrooms keeps them until the next replacement.
 - A parcel's first holder never sits on it, so rivals start alike.
 - Parcels that reach someone in the same round don't slow each other, so no player goes first.

@@ -17,6 +17,7 @@ every earlier mailroom's account in the same step, and keeps the games and the p
 
 A start with no name, a name that a mailroom has had before, a player's name or a refused password
 makes no account and removes none. So after a replacement, check that the new name can log in.
+Back up the data before an upgrade, since an earlier build can't open it afterward.
 
 In another terminal:
 
@@ -80,8 +81,7 @@ Wherever a game is shown, it has `round_seconds` and `timetable`, one of which i
 `paused`. Its `next_round_at` is null while it's paused or over.
 
 The zones' rules are built into the program, so rebuild it with a newer Stet when a country changes
-its clocks. Back up the data before upgrading from a build without timetables, which can't open it
-afterward.
+its clocks.
 
 ## Routes
 

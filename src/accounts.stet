@@ -3,6 +3,7 @@ import error
 import server/account
 import server/http { Anyone, NoLimit, Request, Response, SignedIn, Staff }
 import server/members
+import server/saved_state { Draft }
 import server/verbs { Verbs }
 import ./invitations
 import ./names { name_in, name_key }
@@ -30,12 +31,20 @@ pub fn set_up_mailroom() {
     "MAILROOM_PASSWORD",
     database,
     mailroom_role,
-    (draft, newest) => {
-      for member in draft.tx.members.list().items {
-        if member.role < mailroom_role or member.id == newest.id { continue }
+    (Draft { state, tx }, newest) => {
+      if state.mailroom_names.has(name_key(newest.name)) {
+        // Failing would keep a server that has no accounts from starting.
+        Log.line("app: WARNING: a mailroom has had that name. To add one, give a new name")
+        return tx.rollback()
+      }
+
+      for member in tx.members.list().items {
+        if member.role < mailroom_role { continue }
+        state.mailroom_names.put(name_key(member.name), ())
+        if member.id == newest.id { continue }
 
         // No mailroom outranks another, but whoever starts the server does.
-        members.remove_account(edit draft.tx, member.id, members.allowed_by_app(), database)
+        members.remove_account(edit tx, member.id, members.allowed_by_app(), database)
       }
     },
   )

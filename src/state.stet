@@ -42,6 +42,10 @@ pub type State {
 
   // Those that haven't been used, by `name_key`.
   pub invitations: store.Table<Text, Invitation> = store.Table(),
+
+  // The `name_key` of each name that a mailroom has had. The sign-in library keeps such a list too,
+  // but it only ignores the case of ASCII letters.
+  pub mailroom_names: store.Table<Text, ()> = store.Table(),
 }
 
 pub State is store.Tables
@@ -58,7 +62,16 @@ pub fn State.traffic_in(self, game_id: Str) -> Traffic {
 
 pub fn State.remove_game(edit self, game_id: Str) {
   // A new table won't compile until it's listed here.
-  State { games: _, firms: _, traffic: _, players: _, parcels: _, invitations: _ } = self
+  State {
+    games: _,
+    firms: _,
+    traffic: _,
+    players: _,
+    parcels: _,
+    invitations: _,
+    mailroom_names: _,
+  } = self
+
   @games.remove(game_id)
   @firms.remove(game_id)
   @traffic.remove(game_id)
@@ -69,7 +82,16 @@ pub fn State.remove_game(edit self, game_id: Str) {
 // Deletes a removed member's rows. The library calls it as that member.
 pub fn State.remove_member(edit self, edit tx: Tx, _member_id: Str) {
   // A new table won't compile until it's listed here.
-  State { games: _, firms: _, traffic: _, players: _, parcels: _, invitations: _ } = self
+  State {
+    games: _,
+    firms: _,
+    traffic: _,
+    players: _,
+    parcels: _,
+    invitations: _,
+    mailroom_names: _,
+  } = self
+
   for game_id in @games.all().keys() {
     invariant every key: (Text, Text) {
       @players.row(key) is none or (old @players).row(key) is not none
@@ -85,7 +107,7 @@ pub State is saved_state.Stored {
 
   fn rules(before: State, after: State, edit tx: Tx) {
     // A new table won't compile until it's listed here.
-    State { games, firms, traffic, players, parcels, invitations } = after
+    State { games, firms, traffic, players, parcels, invitations, mailroom_names: _ } = after
 
     invites_nobody = invitations.all_changes(before.invitations, (_, _, now) => now is none)
     tx.guard_rule("only the mailroom invites", invites_nobody or tx.role >= mailroom_role)
