@@ -1151,6 +1151,24 @@ test "logging out ends a player's access to their parcels" with scenarios {
   })
 }
 
+test "a session lasts while it's used, and ends after 30 days without use" with scenarios {
+  with_server(() => {
+    (ann, bob) = (sign_up("ann"), sign_up("bob"))
+    for today in 1..=420 {
+      wait(day, jumps: 2)
+      if today == 200 { start([]) }
+      if today % 7 == 0 { expect ann.get("/games").status() == 200 }
+      if today == 29 { expect bob.get("/games").status() == 200 }
+      if today == 60 {
+        expect bob.get("/games").status() == 401 and log_in("bob").get("/games").status() == 200
+      }
+    }
+
+    _ = ann.post("/logout", "")
+    expect ann.get("/games").status() == 401
+  })
+}
+
 test "removing a game removes all its rows, and leaves other games alone" with scenarios {
   with_server(() => {
     mailroom = log_in("mailroom")
