@@ -1169,6 +1169,72 @@ test "a session lasts while it's used, and ends after 30 days without use" with 
   })
 }
 
+// How long someone stays away, and what happens to the server in that time.
+data Absence { length: AbsenceLength, outage: Outage }
+type Absences = List<Absence> where it.size <= 12
+type Outage = stays_up | restart | power_loss
+
+table AbsenceLength  | time: Duration {
+  minutes            | 5m
+  hours              | 5h
+  week               | 24h * 7
+  just_under_30_days | 24h * 30 - 5s
+  just_over_30_days  | 24h * 30 + 5s
+}
+
+test "however anyone's visits fall, only 30 days away logs them out" (
+  absences: Absences,
+  is_mailroom: Bool,
+) with scenarios {
+  set_time_limit(120s)
+  with_server(() => {
+    name = if is_mailroom { "mailroom" } else { "ann" }
+    var client = if is_mailroom { log_in(name) } else { sign_up(name) }
+    for absence in absences {
+      back_at = Clock.now() + absence.length.time
+      if absence.outage is :power_loss {
+        wait(2m)  // A visit is saved within a minute.
+        power_loss()
+      }
+
+      if absence.outage is not :stays_up { start([]) }
+      wait(back_at - Clock.now(), jumps: 4)
+
+      has_ended = absence.length.time > day * 30
+      expect client.get("/games").status() == if has_ended { 401 } else { 200 }
+      if has_ended { client = log_in(name) }
+    }
+  })
+}
+
+test "a session that's in use ends ten years after its login" with scenarios {
+  with_server(() => {
+    (ann, ends_at) = (sign_up("ann"), Clock.now() + day * 3650)
+    while Clock.now() < ends_at - 1m {
+      wait(min(day * 29, ends_at - 1m - Clock.now()), jumps: 2)
+      expect ann.get("/games").status() == 200
+    }
+
+    wait(2m)
+    expect ann.get("/games").status() == 401 and log_in("ann").get("/games").status() == 200
+  })
+}
+
+test "an account's 21st session ends the one that was used longest ago" with scenarios {
+  with_server(() => {
+    var sessions: List<TestClient> = [sign_up("ann")]
+    for _ in 0..20 {
+      wait(5m)
+      expect sessions[0].get("/games").status() == 200
+      sessions.push(log_in("ann"))
+    }
+
+    for at, session in sessions {
+      expect session.get("/games").status() == if at == 1 { 401 } else { 200 }
+    }
+  })
+}
+
 test "removing a game removes all its rows, and leaves other games alone" with scenarios {
   with_server(() => {
     mailroom = log_in("mailroom")
