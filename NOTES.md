@@ -30,6 +30,8 @@
 15. Asking for a way changes nothing: no address, route, hold, contact or score.
 16. Once the mailroom has been replaced, no earlier mailroom's password or token works, and no crash
     leaves a replacement half done.
+17. A player who looks in every week is never logged out during a game, short of a session's ten
+    years or the limit on an account's sessions.
 
 ## Other rules
 - A round makes one handoff for each parcel, so all of a player's parcels can move together.
@@ -53,6 +55,9 @@
 - The code is checked before the name's and the password's rules, so only its holder gets those
   refusals. A request with no name at all gets 400 `bad_name`.
 - One network address may make about 600 sign-ups an hour, even with codes.
+- A session's ten years are 3,650 days. One from when they all lasted 30 days keeps that end, and
+  doesn't count toward an account's 20.
+- A crash can forget that a session was used in the minute before it.
 - Case doesn't matter in a name, and an account keeps the spelling that it signed up with.
 - Accounts from before there were invitations keep working, until they're deleted or removed.
 - Where older data has the mailroom seated in a game, it keeps that hand and can play it, until it's

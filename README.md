@@ -44,6 +44,10 @@ curl -s $game/parcels -H "$ann" | field "['parcels'][0]['route']"
 Accounts are by invitation. The mailroom is trusted to invite each employee once, and nothing stops
 colleagues from comparing notes.
 
+A session ends after 30 days without use, or ten years after its login. An account has at most 20,
+and another login ends the one that was used longest ago. A forgotten password can't be reset: the
+mailroom can only remove the account, with its parcels, and invite the name again.
+
 ## How to play
 
 - Everyone is dealt parcels whose shortest chains have 3, 4 and 5 handoffs, and then 3, 4 and 5
@@ -191,6 +195,7 @@ mail times, and there are at most 100 games of 500 players.
 - An invitation and an account agree on which spellings are the same name.
 - Removing an account takes its sessions, seats and parcels with it.
 - A new mailroom's account shuts out every earlier one, and no crash leaves that half done.
+- A session lasts as long as is said above.
 - A player's replies aren't stored under their idempotency keys.
 - Dealing always finds a parcel, nobody is dealt twice, and the hints are enough to steer by.
 - An acquaintance's `shares` are right, and so are the standings' totals and order.

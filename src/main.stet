@@ -58,6 +58,12 @@ claim never uses members.sign_up_with_identity
 claim never uses members.change_name
 claim never uses members.set_name
 
+// A game can go on for years, and a forgotten password can't be reset. So a session that's in use
+// lasts as long as the library allows.
+const store_options = saved_state.Options {
+  members: members.Options { lifetime: 24h * 365 * 10, idle_timeout: 24h * 30 },
+}
+
 fn add_routes(edit router: http.Router<Text>) {
   accounts.add_routes(edit router)
   hosting.add_routes(edit router)
@@ -79,7 +85,7 @@ fn main() {
 
   // Check the settings first, since opening the data may upgrade it, and that can't be undone.
   http_config.validate(host)
-  with saved_state.Store = database.open() {
+  with saved_state.Store = database.open(store_options) {
     accounts.set_up_mailroom()
     cores.each(config.core_count(port), _ => {
       http.serve(

@@ -31,7 +31,7 @@ fn rigged_main() -> u8 {
 }
 
 fn serve_rigged() {
-  with saved_state.Store = database.open() {
+  with saved_state.Store = database.open(store_options) {
     accounts.set_up_mailroom()
     http.serve(
       "127.0.0.1",
@@ -1500,6 +1500,19 @@ test "one mailroom can't remove another" with scenarios {
   with_two_mailrooms(sessions => {
     expect sessions.clerk.delete("/accounts/MAILROOM").status() == 403
     expect sessions.mailroom.delete("/accounts/clerk").status() == 403
+  })
+}
+
+test "a session from when they all lasted 30 days keeps working, until it's logged out"
+    with scenarios {
+  with_two_mailrooms(sessions => {
+    for _ in 0..4 {
+      wait(day * 7, jumps: 2)
+      expect sessions.ann.get("/games").status() == 200
+    }
+
+    _ = sessions.ann.post("/logout", "")
+    expect sessions.ann.get("/games").status() == 401
   })
 }
 
