@@ -302,6 +302,46 @@ test "entry closes halfway, and play stops after the last round" with scenarios 
   })
 }
 
+// Opens the rigged game, and seats "player1" to "player499" in it.
+fn open_game_with_one_seat(mailroom: TestClient) -> Text {
+  rigged.open_game(mailroom, Plan { floors: [1, 2, 3, 4], links: [(0, 1), (1, 2), (2, 3)] })
+  for number in 1..=499 { _ = join(rigged.game_path, "player{number}") }
+  rigged.game_path
+}
+
+fn takes_players(reply: Reply) -> Bool { json.decode<Bool>(reply.json_at("takes_players")) }
+
+fn unseat(mailroom: TestClient, game: Str, name: Str) {
+  expect mailroom.delete("/accounts/{name}").status() == 204
+  expect becomes_true(1s, () => not mailroom.get("{game}/standings").contains(json.quote(name)))
+}
+
+test "a full game doesn't say that it takes players, until a seat is freed" with scenarios {
+  set_time_limit(120s)
+  with_rigged_server(() => {
+    (mailroom, bo) = (log_in("mailroom"), sign_up("bo"))
+    game = open_game_with_one_seat(mailroom)
+    expect takes_players(bo.get(game))
+
+    _ = join(game, "ann")
+    expect bo.get("/games").json_at("games.0.takes_players") == "false"
+    for reply in [
+      bo.get(game),
+      pause(mailroom, game),
+      resume(mailroom, game),
+      mailroom.put("{game}/timetable", office_hours_json),
+      call_round(mailroom, game, 1),
+    ] {
+      expect not takes_players(reply)
+    }
+
+    expect is_conflict(bo.post("{game}/players", ""), "conflict")
+    unseat(mailroom, game, "ann")
+    expect takes_players(bo.get(game))
+    expect bo.post("{game}/players", "").status() == 201 and not takes_players(bo.get(game))
+  })
+}
+
 test "a player's contacts grow with their own handoffs, and not with a rival's" with scenarios {
   with_server(() => {
     mailroom = log_in("mailroom")
