@@ -305,7 +305,13 @@ test "entry closes halfway, and play stops after the last round" with scenarios 
 // Opens the rigged game, and seats "player1" to "player499" in it.
 fn open_game_with_one_seat(mailroom: TestClient) -> Text {
   rigged.open_game(mailroom, Plan { floors: [1, 2, 3, 4], links: [(0, 1), (1, 2), (2, 3)] })
-  for number in 1..=499 { _ = join(rigged.game_path, "player{number}") }
+  for number in 1..=499 {
+    // `sign_up` would log the mailroom in each time, and so end its first session.
+    name = "player{number}"
+    player = as_user(name).with_login(send_sign_up(name, invite(mailroom, name).text_at("code")))
+    expect player.post("{rigged.game_path}/players", "").status() == 201
+  }
+
   rigged.game_path
 }
 
@@ -339,6 +345,29 @@ test "a full game doesn't say that it takes players, until a seat is freed" with
     unseat(mailroom, game, "ann")
     expect takes_players(bo.get(game))
     expect bo.post("{game}/players", "").status() == 201 and not takes_players(bo.get(game))
+  })
+}
+
+test "a game says that it takes players exactly when a newcomer can join" with scenarios {
+  set_time_limit(120s)
+  with_rigged_server(() => {
+    mailroom = log_in("mailroom")
+    (game, other) = (open_game_with_one_seat(mailroom), open_game(mailroom))
+
+    // In each round, two people try for the last seat, which is then freed.
+    for round in 0..=20 {
+      if round > 0 { _ = call_round(mailroom, game, round) }
+      for name in ["ann", "bo"] {
+        newcomer = sign_up(name)
+        shown = takes_players(newcomer.get(game))
+        expect shown == (newcomer.post("{game}/players", "").status() == 201)
+        expect takes_players(newcomer.get(other))
+      }
+
+      expect mailroom.get("{game}/standings").int_at("standings.size")
+        == if round <= 10 { 500 } else { 499 }
+      for name in ["ann", "bo"] { unseat(mailroom, game, name) }
+    }
   })
 }
 
