@@ -32,6 +32,7 @@
     leaves a replacement half done.
 17. A player who looks in every week is never logged out during a game, short of a session's ten
     years or the limit on an account's sessions.
+18. A game shows `takes_players: true` exactly when it has a seat for a new player and entry is open.
 
 ## Other rules
 - A round makes one handoff for each parcel, so all of a player's parcels can move together.
@@ -95,4 +96,5 @@
   it is delivered there.
 - Contacts, and the holders who know each, are listed by id.
 - Anyone who's signed in sees every game's standings. The mailroom can't see players' parcels.
-- There are at most 100 games, each with at most 500 players. Past either, the request gets 409.
+- There are at most 100 games, each with at most 500 players. Past either, the request gets 409. A
+  removed player's seat is free once they've left the standings, a moment later.

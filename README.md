@@ -51,7 +51,8 @@ mailroom can only remove the account, with its parcels, and invite the name agai
 ## How to play
 
 - Everyone is dealt parcels whose shortest chains have 3, 4 and 5 handoffs, and then 3, 4 and 5
-  again if there are more. You can join until more than half of the rounds have been made.
+  again if there are more. You can join until more than half of the rounds have been made, if the
+  game has fewer than 500 players. Its `takes_players` says whether you can.
 - Address each parcel to one of its holder's `acquaintances`. You can change your mind until it
   moves, which it does in the first mail round from its `ready_in_round` on.
 - An acquaintance's `hold` is how many rounds they'd sit on a parcel that reached them in the next
@@ -196,6 +197,7 @@ mail times, and there are at most 100 games of 500 players.
 - Removing an account takes its sessions, seats and parcels with it.
 - A new mailroom's account shuts out every earlier one, and no crash leaves that half done.
 - A session lasts as long as is said above.
+- A game's `takes_players` says whether a new player could join it.
 - A player's replies aren't stored under their idempotency keys.
 - Dealing always finds a parcel, nobody is dealt twice, and the hints are enough to steer by.
 - An acquaintance's `shares` are right, and so are the standings' totals and order.

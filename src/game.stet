@@ -87,7 +87,7 @@ pub fn Game.is_over(self) -> Bool { @round == @last_round }
 pub fn Game.is_running(self) -> Bool { not @is_over() and not @is_paused }
 
 // Entry closes halfway, so that nobody is dealt parcels with no time to deliver them.
-pub fn Game.takes_players(self) -> Bool { @round <= @last_round / 2 }
+pub fn Game.is_entry_open(self) -> Bool { @round <= @last_round / 2 }
 
 // With a timetable, the next round is at a mail time that's at least 30 minutes away.
 spec fn Game.gives_notice(self, now: Moment) -> Bool {

@@ -38,12 +38,12 @@ data GameView {
 
 GameView is Json { writes_null = true }
 
-fn view_game(id: Str, game: Game) -> GameView {
+fn view_game(state: State, id: Str, game: Game) -> GameView {
   GameView {
     id,
     name: game.name,
     chain_lengths: game.chain_lengths.map(length => Int(length)),
-    takes_players: game.takes_players(),
+    takes_players: game.is_entry_open() and state.has_free_seat(id),
     round: game.round,
     rounds: game.last_round,
     round_seconds: if game.pace is :interval(seconds) { seconds } else { none },
@@ -58,7 +58,7 @@ data Games is Json { games: List<GameView> }
 // The newest comes first.
 fn list_games(_: SignedIn<Text>, request: Request) -> Games {
   database.read(request, state => Games {
-    games: state.games.all().reversed().to_list().map(((id, game)) => view_game(id, game)),
+    games: state.games.all().reversed().to_list().map(((id, game)) => view_game(state, id, game)),
   })
 }
 
@@ -68,7 +68,7 @@ fn show_game(_: SignedIn<Text>, request: Request, game_id: Str) -> GameWithSched
   database.read(request, state => {
     game = error.found(state.games.get(game_id))
     GameWithSchedule {
-      game: Flat(view_game(game_id, game)),
+      game: Flat(view_game(state, game_id, game)),
       schedule: game.schedule(game.last_round),
     }
   })
@@ -107,7 +107,7 @@ fn open_game(caller: Staff<Text>, request: Request, new: NewGame) -> Response {
     state.games.insert(id, game)
     state.firms.insert(id, firm)
     state.traffic.insert(id, Traffic {})
-    Created(view_game(id, game)).respond()
+    Created(view_game(state, id, game)).respond()
   })
 }
 
@@ -137,7 +137,7 @@ fn call_round(caller: Staff<Text>, request: Request, game_id: Str, new: NewRound
     }
 
     make_round(edit state, edit tx, game_id)
-    Created(view_game(game_id, error.found(state.games.get(game_id)))).respond()
+    Created(view_game(state, game_id, error.found(state.games.get(game_id)))).respond()
   })
 }
 
@@ -168,6 +168,6 @@ inline fn change_timing(
     var game = unfinished_game(state, game_id)
     change(edit game, tx.now)
     state.games.put(game_id, game)
-    http.json_of(200, view_game(game_id, game))
+    http.json_of(200, view_game(state, game_id, game))
   })
 }

@@ -54,7 +54,7 @@ fn join(caller: SignedIn<Text>, request: Request, game_id: Str) -> Response {
       fail error.conflict("you've already joined this game", code: "already_joined")
     }
 
-    if not game.takes_players() {
+    if not game.is_entry_open() {
       fail error.conflict("it's too late to join this game", code: "entry_closed")
     }
 

@@ -10,6 +10,9 @@ import ./traffic { Traffic }
 // The role of those who host the games.
 pub const mailroom_role = 1
 
+// A mail round moves all of a game's parcels in one change, which other writers wait for.
+const max_players = 500
+
 pub data GameIndexes { next_round: store.Due }
 
 pub GameIndexes is store.Indexes<Text, Game> {
@@ -58,6 +61,10 @@ pub fn State.firm(self, game_id: Str) -> Frozen<Firm> {
 
 pub fn State.traffic_in(self, game_id: Str) -> Traffic {
   @traffic.get(game_id) else panic("every game has its traffic")
+}
+
+pub fn State.has_free_seat(self, game_id: Str) -> Bool {
+  @players.count_under(game_id) < max_players
 }
 
 pub fn State.remove_game(edit self, game_id: Str) {
@@ -121,9 +128,8 @@ pub State is saved_state.Stored {
     within_limit = games.size() <= 100 or games.size() <= before.games.size()
     tx.guard_rule("there are at most 100 games", within_limit, message: "There are too many games.")
 
-    // A mail round moves all of a game's parcels in one change, which other writers wait for.
     has_room =
-      players.all_changes(before.players, ((id, _), _, _) => players.count_under(id) <= 500)
+      players.all_changes(before.players, ((id, _), _, _) => players.count_under(id) <= max_players)
     tx.guard_rule("a game has at most 500 players", has_room, message: "This game is full.")
 
     are_lengths_fixed = games.all_changes(before.games, (_, was, game) => {
