@@ -1590,7 +1590,7 @@ test "a new mailroom replaces the old one, and a start that makes no account rem
   with_server(() => {
     mailroom = log_in("mailroom")
     game = open_game(mailroom)
-    (ann, bobs_code) = (join(game, "ann"), code_for("bob"))
+    (ann, bobs_code, posts_code) = (join(game, "ann"), code_for("bob"), code_for("Post"))
 
     start_as("post")
     expect mailroom.get("/games").status() == 401 and mailroom.delete(game).status() == 401
@@ -1615,6 +1615,14 @@ test "a new mailroom replaces the old one, and a start that makes no account rem
       expect anonymous().post("/login", "name=clerk&password=short", :form).status() == 401
       expect ann.post("/games", `{"name":"Ann's post"}`).status() == 403
     }
+
+    // The code for the new mailroom's name is gone for good, though the name can be invited again.
+    expect is_not_invited(send_sign_up("Post", posts_code))
+    expect post.delete("/me").status() == 204 and is_not_invited(send_sign_up("Post", posts_code))
+
+    start_as("desk")
+    signed_up = send_sign_up("post", invite(log_in("desk"), "post").text_at("code"))
+    expect as_user("player").with_login(signed_up).post("{game}/players", "").status() == 201
   })
 }
 
@@ -1637,6 +1645,9 @@ test "older data keeps both of its mailrooms until the next replacement" with sc
     start_as("post")
     for mailroom in mailrooms { expect mailroom.get("/games").status() == 401 }
     expect sessions.ann.get("/games").status() == 200
+
+    // Freeing the name doesn't revive the code that outlasted the making of `clerk`.
+    expect is_not_invited(send_sign_up("Clerk", "3574eb75b8be054d955863e49231f6f1"))
   })
 }
 
