@@ -1663,6 +1663,7 @@ fn DrawnName.spelling(self) -> Text {
 type AccountStep =
   | start(DrawnName)
   | start_with_bad_password(DrawnName)
+  | invite(DrawnName)
   | sign_up(DrawnName)
   | leave(AccountName)
 
@@ -1674,12 +1675,20 @@ data AccountModel {
   ended: List<TestClient> = [],
   mailroom: AccountName? = none,
   past_mailrooms: Set<AccountName> = Set(),
+  codes: List<(DrawnName, Text)> = [],  // all that were ever given out
+  unused: Map<AccountName, Text> = Map(),
 }
 
 fn login_for(name: AccountName) -> Reply {
   spelling = DrawnName { name, is_upper: false }.spelling()
   body = json.object().put("name", spelling).put("password", "a long password")
   anonymous().post("/login", body.finish())
+}
+
+// However an account is made, its name's code is spent.
+fn AccountModel.add(edit self, name: AccountName, login: Reply) {
+  @sessions[name] = anonymous().with_login(login)
+  _ = @unused.swap_remove(name)
 }
 
 fn AccountModel.remove(edit self, name: AccountName) {
@@ -1695,16 +1704,21 @@ fn AccountModel.play(edit self, step: AccountStep) {
       if @mailroom is some(earlier) { @remove(earlier) }
       @mailroom = drawn.name
       @past_mailrooms.add(drawn.name)
-      @sessions[drawn.name] = anonymous().with_login(login_for(drawn.name))
+      @add(drawn.name, login_for(drawn.name))
     }
     :start_with_bad_password(drawn) => {
       if @sessions.is_empty() { return }  // With no accounts, the server wouldn't start.
       start(["MAILROOM_NAME={drawn.spelling()}", "MAILROOM_PASSWORD=short"])
     }
-    :sign_up(drawn) => {
+    :invite(drawn) => {
       if @sessions.has(drawn.name) { return }
       code = invite(@sessions[@mailroom else return], drawn.spelling()).text_at("code")
-      @sessions[drawn.name] = anonymous().with_login(send_sign_up(drawn.spelling(), code))
+      @codes.push((drawn, code))
+      @unused[drawn.name] = code
+    }
+    :sign_up(drawn) => {
+      if not @unused.has(drawn.name) { @play(:invite(drawn)) }
+      @add(drawn.name, send_sign_up(drawn.spelling(), @unused.get(drawn.name) else return))
     }
     :leave(name) => {
       session = @sessions.get(name) else return
@@ -1714,13 +1728,14 @@ fn AccountModel.play(edit self, step: AccountStep) {
   }
 }
 
-test "whatever starts there have been, only players and the latest mailroom get in" (
+test "whatever starts there have been, only players, the invited and the latest mailroom get in" (
   steps: AccountSteps,
 ) with scenarios {
   set_time_limit(120s)
   scenarios.run(main, autostart: false, () => {
     var model = AccountModel {}
     model.play(:start(DrawnName { name: :mailroom, is_upper: false }))
+    model.play(:invite(DrawnName { name: :zoe, is_upper: true }))
     for step in steps {
       model.play(step)
       for session in model.ended { expect session.get("/games").status() == 401 }
@@ -1732,6 +1747,12 @@ test "whatever starts there have been, only players and the latest mailroom get 
         expect session.delete("/games/none").status()
           == if model.mailroom == name { 404 } else { 403 }
       }
+
+      // A short password tries a code without using it up.
+      for (drawn, code) in model.codes {
+        expect send_sign_up(drawn.spelling(), code, "short").text_at("error")
+          == if model.unused.get(drawn.name) == code { "bad_password" } else { "not_invited" }
+      }
     }
   })
 }
@@ -1739,7 +1760,7 @@ test "whatever starts there have been, only players and the latest mailroom get 
 test "whatever fails, a mailroom is wholly replaced or not at all" with scenarios {
   set_time_limit(120s)
   with_server(() => {
-    (mailroom, ann) = (log_in("mailroom"), sign_up("ann"))
+    (mailroom, ann, code) = (log_in("mailroom"), sign_up("ann"), code_for("Post"))
     simulate(() => start_as("post"))
 
     // This start can't finish the job, since it has no name.
@@ -1750,6 +1771,7 @@ test "whatever fails, a mailroom is wholly replaced or not at all" with scenario
       expect reply.status() == if is_replaced { 401 } else { 200 }
     }
 
+    expect send_sign_up("Post", code).status() == if is_replaced { 403 } else { 200 }
     expect ann.get("/games").status() == 200
   })
 }
