@@ -43,7 +43,8 @@
   given to a player, but never to a mailroom again.
 - That goes for any spelling of the name. Of a mailroom that was made before replacements removed
   accounts, and that deleted itself, only the spellings that differ in ASCII case are remembered.
-- Older data with several mailrooms keeps them until the next replacement.
+- Older data with several mailrooms keeps them until the next replacement. Any code that it has for
+  a mailroom's name is canceled then too, but still works if that mailroom deletes itself first.
 - A parcel's first holder never sits on it, so rivals start alike.
 - Parcels that reach someone in the same round don't slow each other, so no player goes first.
 - One player's parcels are for different people, but rivals may happen to share a recipient.

@@ -13,7 +13,8 @@ from acquaintance to acquaintance, knowing only that one is for, say, *"An audit
 It listens on `HOST` and `PORT` (127.0.0.1:8080), and keeps its data in the folder `DATA` (data/).
 The two settings above create the mailroom's account, once for each name. They don't reset its
 password or bring it back once it's deleted, so to replace it, start with a new name. That removes
-every earlier mailroom's account in the same step, and keeps the games and the players.
+every earlier mailroom's account in the same step, and cancels any unused code for the new name.
+The games, the players and their codes stay.
 
 A start with no name, a name that a mailroom has had before, a player's name or a refused password
 makes no account and removes none. So after a replacement, check that the new name can log in.
@@ -195,7 +196,8 @@ mail times, and there are at most 100 games of 500 players.
 - A code appears only in the reply to the mailroom.
 - An invitation and an account agree on which spellings are the same name.
 - Removing an account takes its sessions, seats and parcels with it.
-- A new mailroom's account shuts out every earlier one, and no crash leaves that half done.
+- A new mailroom's account shuts out every earlier one and cancels its name's code, and no crash
+  leaves that half done.
 - A session lasts as long as is said above.
 - A game's `takes_players` says whether a new player could join it.
 - A player's replies aren't stored under their idempotency keys.

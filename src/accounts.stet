@@ -41,6 +41,9 @@ pub fn set_up_mailroom() {
       for member in tx.members.list().items {
         if member.role < mailroom_role { continue }
         state.mailroom_names.put(name_key(member.name), ())
+
+        // In older data, an earlier mailroom's name may still have a code too.
+        state.invitations.remove(name_key(member.name))
         if member.id == newest.id { continue }
 
         // No mailroom outranks another, but whoever starts the server does.
