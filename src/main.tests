@@ -140,6 +140,26 @@ test "a game's settings have to be in range" with scenarios {
   })
 }
 
+fn send_game_named(mailroom: TestClient, name: Str) -> Reply {
+  mailroom.post("/games", json.object().put("name", name).finish())
+}
+
+test "a new game's name can't have control characters" with scenarios {
+  with_server(() => {
+    mailroom = log_in("mailroom")
+    for name in ["a\n\u{1b}[2Jb", "a\tb", "a\u{0}b", "a\u{7f}b", "a\u{85}b", "a\u{2028}b"] {
+      refusal = send_game_named(mailroom, name)
+      expect refusal.status() == 400 and refusal.text_at("field") == "name"
+    }
+
+    expect mailroom.get("/games").int_at("games.size") == 0
+    for name in ["Café post 📦", "a\u{a0}b"] {
+      expect send_game_named(mailroom, name).status() == 201
+      expect mailroom.get("/games").text_at("games.0.name") == name
+    }
+  })
+}
+
 test "each player is dealt parcels with the same shortest chains, once" with scenarios {
   with_server(() => {
     game = open_game(log_in("mailroom"))
@@ -1569,6 +1589,22 @@ test "one mailroom can't remove another" with scenarios {
   with_two_mailrooms(sessions => {
     expect sessions.clerk.delete("/accounts/MAILROOM").status() == 403
     expect sessions.mailroom.delete("/accounts/clerk").status() == 403
+  })
+}
+
+test "an older game with a control character in its name keeps it, and plays on" with scenarios {
+  with_two_mailrooms(sessions => {
+    OldSessions { clerk, ann, .. } = sessions
+    game = "/games/{ann.get("/games").text_at("games.0.id")}"
+    to = address_to_first(ann, game, 1)
+    for reply in [call_round(clerk, game, 1), pause(clerk, game), resume(clerk, game)] {
+      expect reply.text_at("name") == "a\nb"
+    }
+
+    start([])
+    wait(day * 8)
+    expect newest_round(ann) == 2 and holders(ann, game)[0] == to
+    expect ann.get(game).text_at("name") == "a\nb"
   })
 }
 
