@@ -5,6 +5,12 @@ import ./timetable { Timetable }
 pub type Name = Text
   where not it.is_blank() and it.char_count() <= 80, "must have 1 to 80 characters"
 
+// These can move a terminal's cursor or break a line. `is_unsafe_to_print` would also count the
+// marks that right-to-left names need.
+pub fn has_control_character(name: Str) -> Bool {
+  name.chars.any(c => c is '\u{0}'..='\u{1f}' | '\u{7f}'..='\u{9f}' | '\u{2028}' | '\u{2029}')
+}
+
 pub type ParcelCount = Int where 2 <= it <= 6
 pub type RoundCount = Int where 20 <= it <= 200
 pub type RoundSeconds = Int where 1 <= it <= 7 * 24 * 60 * 60

@@ -105,3 +105,11 @@ test "a game resumes at the first of its usual times that's half an interval awa
   expect due_after_resuming_at(each(30m + 1ms, 1h, 90m)) == 2h
   expect due_after_resuming_at(100_000h + 40m) == 100_002h
 }
+
+test "the control characters are just those that a name can't have" {
+  for number in 0..=0x10ffff {
+    name = "a{Char.of(u32(number)) else continue}b"
+    expect has_control_character(name)
+      == (number < 32 or 127 <= number < 160 or number == 8232 or number == 8233)
+  }
+}

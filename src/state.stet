@@ -3,7 +3,7 @@ import server/private_rows { Private }
 import server/saved_state { Tx }
 import server/store
 import ./firm { Firm }
-import ./game { Game }
+import ./game { Game, has_control_character }
 import ./parcel { Parcel }
 import ./traffic { Traffic }
 
@@ -131,6 +131,15 @@ pub State is saved_state.Stored {
     has_room =
       players.all_changes(before.players, ((id, _), _, _) => players.count_under(id) <= max_players)
     tx.guard_rule("a game has at most 500 players", has_room, message: "This game is full.")
+
+    are_names_plain = games.all_changes(before.games, (_, was, game) => {
+      name = game?.name else return true
+      was?.name == name or not has_control_character(name)
+    })
+
+    kept_names_plain =
+      tx.keeps_rule("no game is given a name with a control character", are_names_plain)
+    proved require kept_names_plain
 
     are_lengths_fixed = games.all_changes(before.games, (_, was, game) => {
       was is none or game is none or was?.chain_lengths == game?.chain_lengths

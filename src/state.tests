@@ -56,6 +56,18 @@ test "there are at most 100 games" {
     == "There are too many games."
 }
 
+test "no game is given a name with a control character, but one may keep it" {
+  rule = "no game is given a name with a control character"
+  var plain = State {}, older = State {}
+  add_game(edit plain, "g")
+  game = Game { ..plain.games.get("g") else panic("it was added"), name: "a\nb" }
+  older.games.insert("g", game)
+
+  id = each("g", "h")
+  expect broken_rule(plain, "mailroom", state => state.games.put(id, game)) == rule
+  expect broken_rule(older, "mailroom", state => set_round(edit state, 1)) is none
+}
+
 // Adds a player, with a parcel for each of these lengths.
 fn add_player(edit state: State, member: Str, lengths: [Size] = [3, 4]) {
   state.players.insert(("g", member), Player { name: member })
