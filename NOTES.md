@@ -97,5 +97,7 @@
   it is delivered there.
 - Contacts, and the holders who know each, are listed by id.
 - Anyone who's signed in sees every game's standings. The mailroom can't see players' parcels.
+- A new game whose name has any of U+0000 to U+001F, U+007F to U+009F, U+2028 or U+2029 gets 400
+  with `field` "name". An older game keeps such a name.
 - There are at most 100 games, each with at most 500 players. Past either, the request gets 409. A
   removed player's seat is free once they've left the standings, a moment later.

@@ -108,7 +108,7 @@ Bodies are JSON. All but the first two need `Authorization: Bearer TOKEN`.
 | `GET /games/:id/standings` | Each player's rank and totals |
 | `POST /invitations` | Mailroom only. Invites `{name}`, and returns `{name, code}`. It replaces any earlier code for that name. A name that sign-up would refuse gets 400 `bad_name` or 409 `taken` |
 | `DELETE /accounts/:name` | Mailroom only. Removes that account with its sessions, seats and parcels, and cancels any unused code for the name. It gets 404 if there's neither, and 403 for a mailroom's account |
-| `POST /games` | Mailroom only. Opens a game with `{name, parcels, rounds, round_seconds}`: 2 to 6 parcels (3 by default), 20 to 200 rounds (60), and from a second to a week apart (12 hours). It may have a `timetable` in place of `round_seconds`, but not both |
+| `POST /games` | Mailroom only. Opens a game with `{name, parcels, rounds, round_seconds}`: 2 to 6 parcels (3 by default), 20 to 200 rounds (60), and from a second to a week apart (12 hours). It may have a `timetable` in place of `round_seconds`, but not both. The name has 1 to 80 characters, and no control characters or line breaks |
 | `POST /games/:id/rounds` | Mailroom only. Makes the next round now, given its number as `{round}`. A paused game gets 409 `paused` |
 | `PUT /games/:id/timetable` | Mailroom only. Replaces the game's timetable or its `round_seconds` with the body, and returns the game |
 | `PUT /games/:id/pause` | Mailroom only. Pauses a game, and returns it. `DELETE` resumes it. Repeating either changes nothing |
@@ -131,6 +131,8 @@ address is applied again, and a repeated join gets `already_joined`.
 - The mailroom is never dealt a parcel.
 - A sign-up only begins once its code has been checked for that name. No other route makes or
   renames an account. For inviting, which tries the name on a throwaway account, that's only tested.
+- No game is given a name with a control character or a line break. That just those characters are
+  refused, and with 400, is only tested.
 - A game's firm and chain lengths never change, and nor do a parcel's recipient, chain and hints.
   A parcel is only removed along with its player.
 - A parcel is only addressed by its own player, to someone whom its holder knows, until it arrives.

@@ -5,6 +5,9 @@ import ./timetable { Timetable }
 pub type Name = Text
   where not it.is_blank() and it.char_count() <= 80, "must have 1 to 80 characters"
 
+// A saved game may be older than this rule, so it only has a `Name`.
+pub type NewName = Name where not has_control_character(it), "can't have control characters"
+
 // These can move a terminal's cursor or break a line. `is_unsafe_to_print` would also count the
 // marks that right-to-left names need.
 pub fn has_control_character(name: Str) -> Bool {

@@ -5,7 +5,7 @@ import json { Json }
 import random
 import server/http { Created, Reply, Request, Response, SignedIn, Staff }
 import server/verbs { Verbs }
-import ./game { Game, Name, Pace, ParcelCount, RoundCount, RoundSeconds, ScheduledRound }
+import ./game { Game, NewName, Pace, ParcelCount, RoundCount, RoundSeconds, ScheduledRound }
 import ./invention { invent_firm }
 import ./rounds { make_round }
 import ./state { database, State }
@@ -75,7 +75,7 @@ fn show_game(_: SignedIn<Text>, request: Request, game_id: Str) -> GameWithSched
 }
 
 data NewGame {
-  name: Name,
+  name: NewName,
   parcels: ParcelCount = 3,
   rounds: RoundCount = 60,
   round_seconds: RoundSeconds?,
