@@ -6,7 +6,7 @@ import web
 import ./built { enter, start, wait_until }
 
 data Invitation is Json { code: Text }
-data Game is Json { id: Text, round: Int }
+data Game is Json { id: Text, round: Int, takes_players: Bool }
 data Games is Json { games: List<Game> }
 data Scheduled { at: Moment }
 data Schedule is Json { paused: Bool, schedule: List<Scheduled> }
@@ -56,6 +56,10 @@ fn main() {
   latecomer = sign_up(mailroom, "latecomer")
   if latecomer.send("/games/{game}/players", web.Request { method: "POST" }).status() != some(409) {
     panic("a full game took another player")
+  }
+
+  if latecomer.get_json<Game>("/games/{game}").takes_players {
+    panic("a full game says that it takes players")
   }
 
   // The round, the timetable and the pause are really on the disk.
