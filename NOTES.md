@@ -1,11 +1,5 @@
 # Notes
 
-## Open questions about the spec
-- Should a way ever go beyond what the player has uncovered? Its ticket asks for the fewest handoffs
-  to any person. Across the whole firm, that would show strangers and give away a parcel's shortest
-  chain, against rules 6 and 7 and SPEC.md. So a way keeps to the player's contacts, and may be
-  longer than one that they haven't found. Going further would mean giving up those two rules.
-
 ## Rules that must always hold
 1. My parcel can be delivered: it starts with a real chain of acquaintances to its recipient.
 2. My parcel's description fits exactly one person, and that's its recipient.

@@ -116,7 +116,7 @@ Bodies are JSON. All but the first two need `Authorization: Bearer TOKEN`.
 
 A refusal is `{error, message}`. The game's own are 409s: `already_joined`, `entry_closed`,
 `not_acquainted`, `already_delivered`, `paused`, `wrong_round` and `game_over`. `GET /healthz` is for
-monitors.
+monitors, but it doesn't notice a disk that refuses writes.
 
 The mailroom's writes can be retried under an `idempotency-key` header, though a code is only shown
 once, so a repeated invitation gets 409 `already_done`. A player's writes ignore it: a repeated
