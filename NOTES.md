@@ -25,7 +25,7 @@
 16. Once the mailroom has been replaced, no earlier mailroom's password or token works, and no crash
     leaves a replacement half done.
 17. A player who looks in every week is never logged out during a game, short of a session's ten
-    years or the limit on an account's sessions.
+    years (30 days for one from an older build) or the limit on an account's sessions.
 18. A game shows `takes_players: true` exactly when it has a seat for a new player and entry is open.
 
 ## Other rules
@@ -34,9 +34,10 @@
 - A parcel that never arrives reveals nothing, even after the game.
 - Entry closes halfway, and a late joiner isn't promised time to deliver.
 - The mailroom may delete its own account. One that's replaced goes as if it had, so its name can be
-  given to a player, but never to a mailroom again.
-- That goes for any spelling of the name. Of a mailroom that was made before replacements removed
-  accounts, and that deleted itself, only the spellings that differ in ASCII case are remembered.
+  given to a player, but never to a mailroom again, in any spelling.
+- A start with a player's name uses that name up as a mailroom's, even once the player has gone.
+  Such a name is only remembered up to ASCII case, as is that of a mailroom that an older build made
+  and that deleted itself.
 - Older data with several mailrooms keeps them until the next replacement. Any code that it has for
   a mailroom's name is canceled then too, but still works if that mailroom deletes itself first.
 - A parcel's first holder never sits on it, so rivals start alike.
@@ -51,7 +52,7 @@
 - The code is checked before the name's and the password's rules, so only its holder gets those
   refusals. A request with no name at all gets 400 `bad_name`.
 - One network address may make about 600 sign-ups an hour, even with codes.
-- A session's ten years are 3,650 days. One from when they all lasted 30 days keeps that end, and
+- A session's ten years are 3,650 days. One that an older build gave 30 days keeps that end, and
   doesn't count toward an account's 20.
 - A crash can forget that a session was used in the minute before it.
 - Case doesn't matter in a name, and an account keeps the spelling that it signed up with.

@@ -16,7 +16,7 @@ password or bring it back once it's deleted, so to replace it, start with a new 
 every earlier mailroom's account in the same step, and cancels any unused code for the new name.
 The games, the players and their codes stay.
 
-A start with no name, a name that a mailroom has had before, a player's name or a refused password
+A start with no name, a name that was used before, a player's name or a refused password
 makes no account and removes none. So after a replacement, check that the new name can log in.
 Back up the data before an upgrade, since an earlier build can't open it afterward.
 
@@ -131,8 +131,8 @@ address is applied again, and a repeated join gets `already_joined`.
 - The mailroom is never dealt a parcel.
 - A sign-up only begins once its code has been checked for that name. No other route makes or
   renames an account. For inviting, which tries the name on a throwaway account, that's only tested.
-- No game is given a name with a control character or a line break. That just those characters are
-  refused, and with 400, is only tested.
+- No game is given a name with a control character or a line break. Which characters count as those,
+  and that such a name gets 400, are only tested.
 - A game's firm and chain lengths never change, and nor do a parcel's recipient, chain and hints.
   A parcel is only removed along with its player.
 - A parcel is only addressed by its own player, to someone whom its holder knows, until it arrives.

@@ -1662,6 +1662,17 @@ test "a new mailroom replaces the old one, and a start that makes no account rem
   })
 }
 
+test "a player's name that's left in the settings replaces nobody once they've gone"
+    with scenarios {
+  with_server(() => {
+    (mailroom, ann) = (log_in("mailroom"), sign_up("ann"))
+    start_as("ann")
+    expect ann.delete("/me").status() == 204
+    start([])
+    expect send_login("ann").status() == 401 and invite(mailroom, "ann").status() == 201
+  })
+}
+
 test "a replaced mailroom doesn't come back in another spelling" with scenarios {
   (first, again) = each(("desk", "DESK"), ("zo\u{eb}", "ZO\u{cb}"), ("zo\u{eb}", "zoe\u{308}"))
   with_server(() => {
@@ -1711,7 +1722,8 @@ data AccountModel {
   ended: List<TestClient> = [],
   mailroom: AccountName? = none,
   past_mailrooms: Set<AccountName> = Set(),
-  codes: List<(DrawnName, Text)> = [],  // all that were ever given out
+  tried_while_taken: Set<Text> = Set(),  // spellings, up to ASCII case
+  codes: List<(DrawnName, Text)> = [],   // all that were ever given out
   unused: Map<AccountName, Text> = Map(),
 }
 
@@ -1732,11 +1744,19 @@ fn AccountModel.remove(edit self, name: AccountName) {
   if @mailroom == name { @mailroom = none }
 }
 
+fn AccountModel.start(edit self, drawn: DrawnName, password: Str) {
+  start(["MAILROOM_NAME={drawn.spelling()}", "MAILROOM_PASSWORD={password}"])
+  if @sessions.has(drawn.name) { @tried_while_taken.add(drawn.spelling().lower_ascii()) }
+}
+
 fn AccountModel.play(edit self, step: AccountStep) {
   match step {
     :start(drawn) => {
-      start(["MAILROOM_NAME={drawn.spelling()}", "MAILROOM_PASSWORD=a long password"])
-      if @sessions.has(drawn.name) or @past_mailrooms.has(drawn.name) { return }
+      @start(drawn, "a long password")
+      if @past_mailrooms.has(drawn.name) or @tried_while_taken.has(drawn.spelling().lower_ascii()) {
+        return
+      }
+
       if @mailroom is some(earlier) { @remove(earlier) }
       @mailroom = drawn.name
       @past_mailrooms.add(drawn.name)
@@ -1744,7 +1764,7 @@ fn AccountModel.play(edit self, step: AccountStep) {
     }
     :start_with_bad_password(drawn) => {
       if @sessions.is_empty() { return }  // With no accounts, the server wouldn't start.
-      start(["MAILROOM_NAME={drawn.spelling()}", "MAILROOM_PASSWORD=short"])
+      @start(drawn, "short")
     }
     :invite(drawn) => {
       if @sessions.has(drawn.name) { return }
