@@ -29,70 +29,70 @@
 18. A game shows `takes_players: true` exactly when it has a seat for a new player and entry is open.
 
 ## Other rules
-- A round makes one handoff for each parcel, so all of a player's parcels can move together.
-- Overuse is shared by all of a game's players, though it lets them notice a rival's parcel.
-- A parcel that never arrives reveals nothing, even after the game.
-- Entry closes halfway, and a late joiner isn't promised time to deliver.
-- The mailroom may delete its own account. One that's replaced goes as if it had, so its name can be
-  given to a player, but never to a mailroom again, in any spelling.
-- A start with a player's name uses that name up as a mailroom's, even once the player has gone.
-  Such a name is only remembered up to ASCII case, as is that of a mailroom that an older build made
-  and that deleted itself.
-- Older data with several mailrooms keeps them until the next replacement. Any code that it has for
-  a mailroom's name is canceled then too, but still works if that mailroom deletes itself first.
-- A parcel's first holder never sits on it, so rivals start alike.
-- Parcels that reach someone in the same round don't slow each other, so no player goes first.
+These are the rules that neither SPEC.md nor README.md gives.
+
+### Play
+- All of a player's parcels can move in one round. Parcels that reach someone in the same round
+  don't slow each other, so no player goes first.
+- A parcel's first holder never sits on it, so rivals start alike. But the people along their
+  chains may be more or less busy.
 - One player's parcels are for different people, but rivals may happen to share a recipient.
-- Rivals' chains are equally long, but the people along them may be more or less busy.
-- An account is dealt once in each game. Deleting it takes it out of the standings and frees its
-  name, but doesn't bring its code back. If the mailroom invites that name again, the new account
-  can join and be dealt afresh.
+- A late joiner's rounds are counted from when they joined, and they aren't promised time to deliver.
+- A parcel that never arrives reveals nothing, even after the game.
+- A stranger gets the same refusal as someone who doesn't exist, both as an address and as the end
+  of a way.
+- A way doesn't avoid the parcel's recipient, since that would give them away. A parcel that follows
+  it is delivered there.
+- A path whose person isn't a 64-bit integer isn't a request for a way, and gets 404 before any 409.
+- Contacts, and the holders who know each, are listed by id.
+
+### Games
+- A request for one game or one player too many gets 409 `conflict`.
+- The characters that a new game's name can't have are U+0000 to U+001F, U+007F to U+009F, U+2028
+  and U+2029. Such a name gets 400 with `field` "name".
+
+### When rounds fall
+- A round that the mailroom calls counts as one of the game's rounds, and may be at any hour.
+- With `round_seconds`, a game's usual times are that far apart from its opening. After a round or
+  on resuming, the next is at the first that's at least half an interval away. Rounds that were
+  missed while the server was down are put off: one is made when it's back.
+- With a timetable, a mail time is one of its times, by its zone's clocks, on one of its days that
+  isn't closed. A time that the clocks skip has no mail, and one that they repeat counts only the
+  first time.
+- A timetable's next round is at the first mail time that's at least 30 minutes after the game was
+  opened, resumed or given that timetable, or its latest round was made. There are three exceptions:
+  - A round that's made in the minute of its mail time counts as made on the dot, so the schedule
+    holds where a clock change leaves just 30 minutes between two mail times.
+  - With a new timetable, a round that was due in under 30 minutes keeps its time, if that's still
+    a mail time.
+  - A round that misses its mail time by more than ten minutes isn't used up, and the 30 minutes
+    count from when the server is back.
+- A game with a timetable can't go back to `round_seconds`.
+- A pause lasts through restarts and changes of timetable. Players can still look, address parcels
+  and join.
+- If the machine's clock is set back, the next round keeps its date, unless the mailroom calls it,
+  resumes the game or gives it a timetable.
+
+### Accounts
+- Case doesn't matter in a name, and an account keeps the spelling that it signed up with.
 - A code doesn't expire, even if the mailroom's account that asked for it is deleted. A sign-up
   that's refused doesn't use it up.
 - The code is checked before the name's and the password's rules, so only its holder gets those
   refusals. A request with no name at all gets 400 `bad_name`.
 - One network address may make about 600 sign-ups an hour, even with codes.
-- A session's ten years are 3,650 days. One that an older build gave 30 days keeps that end, and
-  doesn't count toward an account's 20.
-- A crash can forget that a session was used in the minute before it.
-- Case doesn't matter in a name, and an account keeps the spelling that it signed up with.
-- Accounts from before there were invitations keep working, until they're deleted or removed.
-- Where older data has the mailroom seated in a game, it keeps that hand and can play it, until it's
-  replaced.
-- A late joiner's rounds are counted from when they joined.
-- A round that the mailroom calls counts as one of the game's rounds, and may be at any hour.
-- With `round_seconds`, a game's usual times are that far apart from its opening, day and night.
-  After a round or on resuming, the next is at the first that's at least half an interval away.
-  Rounds that were missed while the server was down are put off: one is made when it's back.
-- With a timetable, a mail time is one of its times, by its zone's clocks, on one of its days that
-  isn't closed. A time that the clocks skip has no mail, and one that they repeat counts only the
-  first time.
-- The next round is then at the first mail time that's at least 30 minutes after the game was opened
-  or resumed, or its latest round was made. A round that's made in the minute of its mail time
-  counts as made on the dot, so the schedule holds where a clock change leaves just 30 minutes
-  between two mail times.
-- A round that misses its mail time by more than ten minutes isn't used up. It moves to the first
-  mail time that's at least 30 minutes after the server is back.
-- A new timetable puts the next round at its first mail time that's at least 30 minutes away. One
-  that was due sooner keeps its time, if that's still a mail time. There's no way back to
-  `round_seconds`.
-- A pause lasts through restarts and changes of timetable. Players can still look, address parcels
-  and join.
-- Holds, overuse, entry and the standings count rounds, and not hours.
-- If the machine's clock is set back, the next round keeps its date, unless the mailroom calls it,
-  resumes the game or gives it a timetable.
-- Addressing a parcel to a stranger gets the same refusal as to someone who doesn't exist.
-- A way uses only the links that the player's contacts in that game show, in either direction: those
-  between someone who has held any of their parcels and that person's acquaintances. It doesn't use
-  a link that could be guessed from two people's details, or one that only a revealed chain shows.
-- Asking for the way to someone who isn't a contact gets the same 404 as to someone who doesn't
-  exist. The way is null for a contact whom those links don't join to the holder.
-- A path whose person isn't a 64-bit integer isn't a request for a way, and gets 404 before any 409.
-- A way doesn't avoid the parcel's recipient, since that would give them away. A parcel that follows
-  it is delivered there.
-- Contacts, and the holders who know each, are listed by id.
-- Anyone who's signed in sees every game's standings. The mailroom can't see players' parcels.
-- A new game whose name has any of U+0000 to U+001F, U+007F to U+009F, U+2028 or U+2029 gets 400
-  with `field` "name". An older game keeps such a name.
-- There are at most 100 games, each with at most 500 players. Past either, the request gets 409. A
-  removed player's seat is free once they've left the standings, a moment later.
+- A session's ten years are 3,650 days. A crash can forget that it was used in the minute before.
+- An account is dealt once in each game. Deleting it frees its name, but doesn't bring its code
+  back. A moment later it leaves the standings, even of finished games, and its seats are free. If
+  the mailroom invites that name again, the new account can join and be dealt afresh.
+- The mailroom may delete its own account. One that's replaced goes as if it had, so its name can be
+  given to a player, but never to a mailroom again, in any spelling.
+- A start with a player's name uses that name up as a mailroom's, even once the player has gone.
+  Such a name is only remembered up to ASCII case, as is that of a mailroom that an older build made
+  and that deleted itself.
+
+### Older data
+- Data with several mailrooms keeps them until the next replacement. Any code that it has for a
+  mailroom's name is canceled then too, but still works if that mailroom deletes itself first.
+- A mailroom that's seated in a game keeps that hand and can play it, until it's replaced.
+- A session that was given 30 days keeps that end, and doesn't count toward an account's 20.
+- A game keeps a name that a new one couldn't have.
