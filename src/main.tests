@@ -4,16 +4,22 @@ import tasks
 import unicode
 import server/access_test { Customer }
 import server/request_search
-import server/two_worlds
 import server/scenarios {
   Reply, TestClient, anonymous, as_user, becomes_true, checkpoint, count_writes_containing, day,
   move_clock, power_loss, set_disk_fault, start, stored_rows, wait, write_file,
 }
+import server/two_worlds
 import ./bot
 import ./firm { PersonId }
 import ./rigged { Plan }
 import ./sample { office_hours_json, utc }
 import ./standings { Standing }
+import ./steps {
+  Scheduled, address, address_to_first, ask_way, call_round, code_for, go_down_until, holders,
+  invite, is_conflict, is_not_invited, join, log_in, newest_round, open_game, open_office_game,
+  parcels, pause, progress, ranked_names, resume, schedule, scheduled_at, send_login, send_sign_up,
+  send_timetabled_game, sign_up, start_as, wait_until, walk_corridor,
+}
 import ./views { Card, ParcelView }
 
 const mailroom_settings = ["MAILROOM_NAME=mailroom", "MAILROOM_PASSWORD=mailroom password"]
@@ -46,65 +52,6 @@ fn serve_rigged() {
       store: database.upkeep(),
     )
   }
-}
-
-fn invite(mailroom: TestClient, name: Str) -> Reply {
-  mailroom.post("/invitations", json.object().put("name", name).finish())
-}
-
-fn code_for(name: Str) -> Text { invite(log_in("mailroom"), name).text_at("code") }
-
-fn send_sign_up(name: Str, code: Str, password: Str = "a long password") -> Reply {
-  body = json.object().put("name", name).put("password", password).put("code", code)
-  anonymous().post("/join", body.finish())
-}
-
-fn sign_up(name: Str) -> TestClient {
-  body = "name={name}&password={name}+password&code={code_for(name)}"
-  as_user(name).with_login(anonymous().post("/join", body, :form))
-}
-
-fn send_login(name: Str) -> Reply {
-  anonymous().post("/login", "name={name}&password={name}+password", :form)
-}
-
-fn log_in(name: Str) -> TestClient { as_user(name).with_login(send_login(name)) }
-
-// Opens a game of 20 hourly rounds, and returns its path.
-fn open_game(mailroom: TestClient) -> Text {
-  opened = mailroom.post("/games", `{"name":"Spring post","rounds":20,"round_seconds":3600}`)
-  "/games/{opened.text_at("id")}"
-}
-
-fn join(game: Str, name: Str) -> TestClient {
-  player = sign_up(name)
-  expect player.post("{game}/players", "").status() == 201
-  player
-}
-
-fn call_round(mailroom: TestClient, game: Str, round: Int) -> Reply {
-  mailroom.post("{game}/rounds", json.object().put("round", round).finish())
-}
-
-fn address(player: TestClient, game: Str, number: Int, to: Int) -> Reply {
-  player.put("{game}/parcels/{number}/address", json.object().put("to", to).finish())
-}
-
-// Addresses a parcel to its holder's first acquaintance, and returns their id.
-fn address_to_first(player: TestClient, game: Str, number: Int) -> Int {
-  to = player.get("{game}/parcels").int_at("parcels.{number - 1}.acquaintances.0.person.id")
-  expect address(player, game, number, to).int_at("addressed_to") == to
-  to
-}
-
-fn holders(player: TestClient, game: Str) -> List<Int> {
-  hand = player.get("{game}/parcels")
-  List.filled_by(hand.int_at("parcels.size"), at => hand.int_at("parcels.{at}.holder.id"))
-}
-
-fn ranked_names(client: TestClient, game: Str) -> List<Text> {
-  reply = client.get("{game}/standings")
-  List.filled_by(reply.int_at("standings.size"), at => reply.text_at("standings.{at}.name"))
 }
 
 test "only the mailroom opens a game" with scenarios {
@@ -465,10 +412,6 @@ test "no reply depends on a recipient, a chain or anyone whom Ann hasn't uncover
   })
 }
 
-fn parcels(player: TestClient, game: Str) -> List<ParcelView> {
-  json.decode<List<ParcelView>>(player.get("{game}/parcels").json_at("parcels"))
-}
-
 test "a whole game: parcels arrive, reveal their chains and count in the standings" with scenarios {
   set_time_limit(120s)
   with_server(() => {
@@ -505,16 +448,6 @@ test "a whole game: parcels arrive, reveal their chains and count in the standin
   })
 }
 
-// In a corridor, hands the player's parcel toward its recipient's floor in each of these rounds.
-fn walk_corridor(mailroom: TestClient, player: TestClient, rounds: [Int]) {
-  for round in rounds {
-    parcel = parcels(player, rigged.game_path)[0]
-    step = (parcel.hints.floor - parcel.holder.floor).sign()
-    expect address(player, rigged.game_path, 1, parcel.holder.id + step).status() == 200
-    expect call_round(mailroom, rigged.game_path, round).status() == 201
-  }
-}
-
 test "a late joiner's rounds count from when they joined" with scenarios {
   with_rigged_server(() => {
     (game, mailroom) = (rigged.game_path, log_in("mailroom"))
@@ -539,19 +472,11 @@ test "a late joiner's rounds count from when they joined" with scenarios {
   })
 }
 
-fn ask_way(player: TestClient, game: Str, number: Int, person: Int) -> Reply {
-  player.get("{game}/parcels/{number}/way/{person}")
-}
-
 // The ids along the way from the player's parcel in the rigged game.
 fn way(player: TestClient, person: Int) -> List<PersonId>? {
   reply = ask_way(player, rigged.game_path, 1, person)
   expect reply.status() == 200
   json.decode<List<Card>?>(reply.json_at("way"))?.map(card => card.id)
-}
-
-fn is_conflict(reply: Reply, code: Str) -> Bool {
-  reply.status() == 409 and reply.text_at("error") == code
 }
 
 test "Ann is shown the way from her parcel, until it arrives" with scenarios {
@@ -679,8 +604,6 @@ test "a way that's asked for during a round is from wholly before it or after" w
   })
 }
 
-fn newest_round(player: TestClient) -> Int { player.get("/games").int_at("games.0.round") }
-
 test "rounds come at their usual times until the game is over" with scenarios {
   with_server(() => {
     game = open_game(log_in("mailroom"))
@@ -722,48 +645,6 @@ test "after the clock has been a week fast, calling a round restarts the game" w
     wait(1h)
     expect newest_round(mailroom) == 3
   })
-}
-
-// Lets time pass until this time in 2027. A scene's clock moves in jumps, and one of over ten
-// minutes could carry the server past a mail time, as if it had been down.
-fn wait_until(time: Str) {
-  length = utc(time) - Clock.now()
-  wait(length, jumps: length.seconds() / 540 + 1)
-}
-
-// The server is down from now until this time, and then has a moment to catch up.
-fn go_down_until(time: Str) {
-  power_loss()
-  wait(utc(time) - Clock.now())
-  start([])
-  wait(5s)
-}
-
-fn send_timetabled_game(mailroom: TestClient, timetable: Str) -> Reply {
-  mailroom.post(
-    "/games",
-    `{"name":"Spring post","rounds":20,"timetable":_}`.replace("_", timetable),
-  )
-}
-
-fn open_office_game(mailroom: TestClient) -> Text {
-  "/games/{send_timetabled_game(mailroom, office_hours_json).text_at("id")}"
-}
-
-// The newest game's latest round, and the time of its next.
-fn progress(client: TestClient) -> (Int, Moment?) {
-  games = client.get("/games")
-  (games.int_at("games.0.round"), json.decode<Moment?>(games.json_at("games.0.next_round_at")))
-}
-
-data Scheduled is json.Json { round: Int, at: Moment }
-
-fn schedule(client: TestClient, game: Str) -> List<Scheduled> {
-  json.decode<List<Scheduled>>(client.get(game).json_at("schedule"))
-}
-
-fn scheduled_at(client: TestClient, game: Str, round: Int) -> Moment? {
-  schedule(client, game).first_where(it => it.round == round)?.at
 }
 
 test "anyone who's signed in sees a game's schedule, until it's over" with scenarios {
@@ -906,9 +787,6 @@ test "a round that a full disk holds up isn't made out of hours" with scenarios 
     expect progress(mailroom) == (0, utc("03-01 15:00"))
   })
 }
-
-fn pause(mailroom: TestClient, game: Str) -> Reply { mailroom.put("{game}/pause", "") }
-fn resume(mailroom: TestClient, game: Str) -> Reply { mailroom.delete("{game}/pause") }
 
 test "only the mailroom pauses or resumes a game, while it lasts" with scenarios {
   with_server(() => {
@@ -1358,10 +1236,6 @@ test "an old session needs the password to delete the account" with scenarios {
   })
 }
 
-fn is_not_invited(reply: Reply) -> Bool {
-  reply.status() == 403 and reply.text_at("error") == "not_invited"
-}
-
 test "nobody signs up without an invitation" with scenarios {
   with_server(() => {
     ann = `{"name":"ann","password":"a long password"}`
@@ -1554,10 +1428,6 @@ test "only the mailroom removes an account, and its sessions, seats and parcels 
     expect mailroom.delete("/accounts/mailroom").status() == 403
     expect call_round(mailroom, game, 1).status() == 201
   })
-}
-
-fn start_as(name: Str) {
-  start(["MAILROOM_NAME={name}", "MAILROOM_PASSWORD={name} password"])
 }
 
 fn with_token(name: Str, token: Str) -> TestClient {
