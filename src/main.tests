@@ -16,13 +16,14 @@ import ./sample { office_hours_json, utc }
 import ./standings { Standing }
 import ./steps {
   Scheduled, address, address_to_first, ask_way, call_round, code_for, go_down_until, holders,
-  invite, is_conflict, is_not_invited, join, log_in, newest_round, open_game, open_office_game,
-  parcels, pause, progress, ranked_names, resume, schedule, scheduled_at, send_login, send_sign_up,
-  send_timetabled_game, sign_up, start_as, wait_until, walk_corridor,
+  invite, is_conflict, is_not_invited, join, leave_with_password, log_in, newest_round, open_game,
+  open_office_game, parcels, path_of, pause, progress, ranked_names, resume, schedule, scheduled_at,
+  send_login, send_sign_up, send_timetabled_game, sign_up, standings_in, start_as, usual_password,
+  wait_until, walk_corridor,
 }
 import ./views { Card, ParcelView }
 
-const mailroom_settings = ["MAILROOM_NAME=mailroom", "MAILROOM_PASSWORD=mailroom password"]
+const mailroom_settings = ["MAILROOM_NAME=mailroom", "MAILROOM_PASSWORD={usual_password}"]
 
 fn with_server(scene: fn()) { scenarios.run(main, settings: mailroom_settings, scene) }
 
@@ -174,7 +175,7 @@ test "a stranger is refused in the same words as someone who doesn't exist" with
 
     stranger = List.filled_by(100, id => id).first_where(id => not known.has(id)) else panic("none")
     refusal = address(ann, game, 1, stranger)
-    expect refusal.status() == 409 and refusal.text_at("error") == "not_acquainted"
+    expect is_conflict(refusal, "not_acquainted")
     expect address(ann, game, 1, 3000).body == refusal.body
     expect address(ann, game, 1, -1).status() == 400
     expect address(ann, game, 4, known[0]).status() == 404
@@ -216,8 +217,8 @@ test "rivals share a contact's overuse, but parcels that arrive together don't s
   // A round carries parcels in the order of their players' ids, so each player is late in turn.
   late_place = each(0..3)
   with_rigged_server(() => {
-    (game, mailroom) = (rigged.game_path, log_in("mailroom"))
-    rigged.open_game(mailroom, Plan { floors: [1, 2, 3, 4], links: [(0, 1), (1, 2), (2, 3)] })
+    mailroom = log_in("mailroom")
+    game = rigged.open_corridor(mailroom)
     var early: List<TestClient> = [sign_up("ann"), sign_up("bo"), sign_up("cy")]
     for player in early { _ = rigged.deal(player, [0, 1, 2, 3]) }
     late = early.remove(late_place)
@@ -269,17 +270,17 @@ test "entry closes halfway, and play stops after the last round" with scenarios 
   })
 }
 
-// Opens the rigged game, and seats "player1" to "player499" in it.
+// Opens a game in a corridor, and seats "player1" to "player499" in it.
 fn open_game_with_one_seat(mailroom: TestClient) -> Text {
-  rigged.open_game(mailroom, Plan { floors: [1, 2, 3, 4], links: [(0, 1), (1, 2), (2, 3)] })
+  game = rigged.open_corridor(mailroom)
   for number in 1..=499 {
     // `sign_up` would log the mailroom in each time, and so end its first session.
     name = "player{number}"
     player = as_user(name).with_login(send_sign_up(name, invite(mailroom, name).text_at("code")))
-    expect player.post("{rigged.game_path}/players", "").status() == 201
+    expect player.post("{game}/players", "").status() == 201
   }
 
-  rigged.game_path
+  game
 }
 
 fn takes_players(reply: Reply) -> Bool { json.decode<Bool>(reply.json_at("takes_players")) }
@@ -358,8 +359,8 @@ test "a player's contacts grow with their own handoffs, and not with a rival's" 
 test "nobody else can tell where Ann means to send a parcel" with scenarios {
   set_time_limit(120s)
   two_worlds.run(with_rigged_server, except: rigged.routes, scene: worlds => {
-    (game, mailroom) = (rigged.game_path, log_in("mailroom"))
-    rigged.open_game(mailroom, Plan { floors: [1, 2, 3, 4], links: [(0, 1), (1, 2), (2, 3)] })
+    mailroom = log_in("mailroom")
+    game = rigged.open_corridor(mailroom)
     (ann, bo) = (join(game, "ann"), join(game, "bo"))
     to = ann.get("{game}/parcels").int_at("parcels.0.acquaintances.0.person.id")
     _ = worlds.secretly(owner: ann, outsiders: [bo, anonymous()], () => address(ann, game, 1, to))
@@ -416,7 +417,7 @@ test "a whole game: parcels arrive, reveal their chains and count in the standin
   set_time_limit(120s)
   with_server(() => {
     mailroom = log_in("mailroom")
-    game = "/games/{mailroom.post("/games", `{"name":"Spring post"}`).text_at("id")}"
+    game = path_of(mailroom.post("/games", `{"name":"Spring post"}`))
     (ann, idle) = (join(game, "ann"), join(game, "idle"))
     for round in 1..=60 {
       traveling = parcels(ann, game).filter(parcel => parcel.status is :traveling)
@@ -440,7 +441,7 @@ test "a whole game: parcels arrive, reveal their chains and count in the standin
       handoffs += parcel.route.size - 1
     }
 
-    expect json.decode<List<Standing>>(idle.get("{game}/standings").json_at("standings")) == [
+    expect standings_in(idle, game) == [
       Standing { rank: 1, name: "ann", delivered: 3, rounds, handoffs },
       Standing { rank: 2, name: "idle", delivered: 0, rounds: 0, handoffs: 0 },
     ]
@@ -450,8 +451,8 @@ test "a whole game: parcels arrive, reveal their chains and count in the standin
 
 test "a late joiner's rounds count from when they joined" with scenarios {
   with_rigged_server(() => {
-    (game, mailroom) = (rigged.game_path, log_in("mailroom"))
-    rigged.open_game(mailroom, Plan { floors: [1, 2, 3, 4], links: [(0, 1), (1, 2), (2, 3)] })
+    mailroom = log_in("mailroom")
+    game = rigged.open_corridor(mailroom)
     (ann, slow) = (join(game, "ann"), join(game, "slow"))
     walk_corridor(mailroom, ann, [1, 2, 3])
     for round in 4..=10 { _ = call_round(mailroom, game, round) }
@@ -464,7 +465,7 @@ test "a late joiner's rounds count from when they joined" with scenarios {
     // Rounds that a player lets go by after joining do count.
     for round in 14..=17 { _ = call_round(mailroom, game, round) }
     walk_corridor(mailroom, slow, [18, 19, 20])
-    expect json.decode<List<Standing>>(ann.get("{game}/standings").json_at("standings")) == [
+    expect standings_in(ann, game) == [
       Standing { rank: 1, name: "ann", delivered: 1, rounds: 3, handoffs: 3 },
       Standing { rank: 1, name: "late", delivered: 1, rounds: 3, handoffs: 3 },
       Standing { rank: 3, name: "slow", delivered: 1, rounds: 20, handoffs: 3 },
@@ -585,8 +586,8 @@ test "the way to another parcel's holder is null, unless their contacts meet" wi
 test "a way that's asked for during a round is from wholly before it or after" with scenarios {
   set_time_limit(120s)
   with_rigged_server(() => {
-    (game, mailroom, ann) = (rigged.game_path, log_in("mailroom"), sign_up("ann"))
-    rigged.open_game(mailroom, Plan { floors: [1, 2, 3, 4], links: [(0, 1), (1, 2), (2, 3)] })
+    (mailroom, ann) = (log_in("mailroom"), sign_up("ann"))
+    game = rigged.open_corridor(mailroom)
     _ = rigged.deal(ann, [0, 1, 2, 3])
     _ = address(ann, game, 1, 1)
     (back, onward, round) = simulate(
@@ -673,7 +674,7 @@ test "left alone, a game makes each round when its schedule said" with scenarios
   nights = `{"zone":"Europe/London","days":["sat","sun","mon"],"times":["00:30","02:00"]}`
   with_server(() => {
     go_down_until("03-24 09:40")
-    game = "/games/{send_timetabled_game(log_in("mailroom"), nights).text_at("id")}"
+    game = path_of(send_timetabled_game(log_in("mailroom"), nights))
     ann = sign_up("ann")
     planned = schedule(ann, game)
     expect planned[2].at == utc("03-28 00:30") and planned[3].at == utc("03-28 01:00")
@@ -730,8 +731,7 @@ test "only the mailroom replaces a timetable, with a good one, while the game la
     expect replaced.json_at("timetable.times") == `["10:00","11:00"]`
 
     for round in 1..=20 { _ = call_round(mailroom, game, round) }
-    refusal = mailroom.put(path, close_times)
-    expect refusal.status() == 409 and refusal.text_at("error") == "game_over"
+    expect is_conflict(mailroom.put(path, close_times), "game_over")
   })
 }
 
@@ -804,7 +804,7 @@ test "only the mailroom pauses or resumes a game, while it lasts" with scenarios
 
     for round in 1..=20 { _ = call_round(mailroom, game, round) }
     for refusal in [pause(mailroom, game), resume(mailroom, game)] {
-      expect refusal.status() == 409 and refusal.text_at("error") == "game_over"
+      expect is_conflict(refusal, "game_over")
     }
   })
 }
@@ -837,7 +837,7 @@ fn ready_times(player: TestClient, game: Str) -> List<Moment?> {
 // Returns that game, and the person.
 fn game_with_busy_contact(mailroom: TestClient, ann: TestClient, timetable: Str) -> (Text, Int) {
   loop {
-    game = "/games/{send_timetabled_game(mailroom, timetable).text_at("id")}"
+    game = path_of(send_timetabled_game(mailroom, timetable))
     expect ann.post("{game}/players", "").status() == 201
     busy = parcels(ann, game)[0].acquaintances.first_where(other => other.hold == 2)?.person.id
     if busy is some(id) { return (game, id) }
@@ -886,8 +886,7 @@ test "a game keeps office hours through Easter, a pause and two outages" with sc
     expect progress(ann) == (5, none) and schedule(ann, game).is_empty()
     expect ready_times(ann, game).all(time => time is none)
     for round in [6, 9] {
-      refusal = call_round(mailroom, game, round)
-      expect refusal.status() == 409 and refusal.text_at("error") == "paused"
+      expect is_conflict(call_round(mailroom, game, round), "paused")
     }
 
     expect bob.post("{game}/players", "").status() == 201
@@ -948,8 +947,8 @@ test "a round that's due or called as a game is paused comes before the pause, o
     with scenarios {
   set_time_limit(120s)
   with_rigged_server(() => {
-    (game, mailroom) = (rigged.game_path, log_in("mailroom"))
-    rigged.open_game(mailroom, Plan { floors: [1, 2, 3, 4], links: [(0, 1), (1, 2), (2, 3)] })
+    mailroom = log_in("mailroom")
+    game = rigged.open_corridor(mailroom)
     _ = mailroom.put("{game}/timetable", office_hours_json)
     wait(utc("03-01 10:00") - 1ms - Clock.now())
     (paused, replaced, called) = simulate(
@@ -1027,8 +1026,8 @@ test "rivals who address and join during a round are each wholly before it or af
     with scenarios {
   set_time_limit(120s)
   with_rigged_server(() => {
-    (game, mailroom) = (rigged.game_path, log_in("mailroom"))
-    rigged.open_game(mailroom, Plan { floors: [1, 2, 3, 4], links: [(0, 1), (1, 2), (2, 3)] })
+    mailroom = log_in("mailroom")
+    game = rigged.open_corridor(mailroom)
     (ann, bo, cy) = (sign_up("ann"), sign_up("bo"), sign_up("cy"))
     for player in [ann, bo] { _ = rigged.deal(player, [0, 1, 2, 3]) }
     (anns, bos, joined, round) = simulate(
@@ -1105,6 +1104,21 @@ test "the mailroom's retry under an idempotency key doesn't open a second game" 
   with_server(() => {
     mailroom = log_in("mailroom").with_header("idempotency-key", "spring")
     expect open_game(mailroom) == open_game(mailroom) and stored_rows("games").size == 1
+  })
+}
+
+test "a form signs up and logs in, as JSON does" with scenarios {
+  with_server(() => {
+    form = "name=ann&password=ann+password"
+    for reply in [
+      anonymous().post("/join", "{form}&code={code_for("ann")}", :form),
+      anonymous().post("/login", form, :form),
+      send_login("ann", "ann password"),
+    ] {
+      expect as_user("ann").with_login(reply).get("/games").status() == 200
+    }
+
+    expect send_login("ann").status() == 401
   })
 }
 
@@ -1232,13 +1246,13 @@ test "an old session needs the password to delete the account" with scenarios {
     ann = sign_up("ann")
     wait(day)
     expect ann.delete("/me").status() == 403
-    expect ann.call("DELETE", "/me", `{"password":"ann password"}`).status() == 204
+    expect leave_with_password(ann).status() == 204
   })
 }
 
 test "nobody signs up without an invitation" with scenarios {
   with_server(() => {
-    ann = `{"name":"ann","password":"a long password"}`
+    ann = json.object().put("name", "ann").put("password", usual_password).finish()
     refusal = anonymous().post("/join", ann)
     expect is_not_invited(refusal)
     expect anonymous().post("/login", ann).status() == 401
@@ -1246,7 +1260,7 @@ test "nobody signs up without an invitation" with scenarios {
     // The refusal is the same whether a name is invited, free, taken or not allowed.
     code = code_for("ann")
     for name in ["bob", "mailroom", "a/b", "", "x".repeat(60_000)] {
-      for password in ["a long password", "short"] {
+      for password in [usual_password, "short"] {
         expect send_sign_up(name, code, password).body == refusal.body
       }
     }
@@ -1260,7 +1274,7 @@ test "nobody signs up without an invitation" with scenarios {
       `"\u0000"`,
       json.quote("{code} "),
     ] {
-      body = "\{\"name\":\"ann\",\"password\":\"a long password\",\"code\":{wrong}}"
+      body = "\{\"name\":\"ann\",\"password\":\"{usual_password}\",\"code\":{wrong}}"
       expect anonymous().post("/join", body).body == refusal.body
     }
 
@@ -1320,8 +1334,7 @@ test "whatever fails, a code is used up exactly when its account is made" with s
     code = code_for("ann")
     reply = simulate(() => send_sign_up("ann", code))
 
-    has_account =
-      anonymous().post("/login", `{"name":"ann","password":"a long password"}`).status() == 200
+    has_account = send_login("ann").status() == 200
     if reply.end is :status(200) { expect has_account }
     expect stored_rows("invitations").is_empty() == has_account
     expect send_sign_up("ann", code).status() == if has_account { 403 } else { 200 }
@@ -1347,10 +1360,7 @@ test "only the mailroom invites, and only a name that could sign up" with scenar
     (mailroom, ann) = (log_in("mailroom"), sign_up("ann"))
     expect invite(anonymous(), "bob").status() == 401 and invite(ann, "bob").status() == 403
 
-    for name in ["ann", "Ann", "MAILROOM"] {
-      refusal = invite(mailroom, name)
-      expect refusal.status() == 409 and refusal.text_at("error") == "taken"
-    }
+    for name in ["ann", "Ann", "MAILROOM"] { expect is_conflict(invite(mailroom, name), "taken") }
 
     for name in ["a/b", "", "..", " bob", "b\u{200b}ob", "x".repeat(65), "x".repeat(60_000)] {
       refusal = invite(mailroom, name)
@@ -1498,27 +1508,27 @@ test "a new mailroom replaces the old one, and a start that makes no account rem
     game = open_game(mailroom)
     (ann, bobs_code, posts_code) = (join(game, "ann"), code_for("bob"), code_for("Post"))
 
-    start_as("post")
+    start_as("post", "another password")
     expect mailroom.get("/games").status() == 401 and mailroom.delete(game).status() == 401
-    expect send_login("mailroom").status() == 401
+    expect send_login("mailroom").status() == 401 and send_login("post").status() == 401
 
-    post = log_in("post")
+    post = as_user("post").with_login(send_login("post", "another password"))
     expect call_round(post, game, 1).status() == 201 and holders(ann, game).size == 3
     expect send_sign_up("bob", bobs_code).status() == 200
     expect post.delete("/accounts/mailroom").status() == 404
     expect post.delete("/accounts/post").status() == 403
 
     for (name, password) in [
-      ("post", "post password"),
-      ("mailroom", "mailroom password"),
-      ("ann", "ann password"),
+      ("post", "another password"),
+      ("mailroom", usual_password),
+      ("ann", usual_password),
       ("clerk", "short"),
       ("", ""),
     ] {
-      start(["MAILROOM_NAME={name}", "MAILROOM_PASSWORD={password}"])
+      start_as(name, password)
       expect invite(post, "cy").status() == 201
       expect send_login("mailroom").status() == 401
-      expect anonymous().post("/login", "name=clerk&password=short", :form).status() == 401
+      expect send_login("clerk", "short").status() == 401
       expect ann.post("/games", `{"name":"Ann's post"}`).status() == 403
     }
 
@@ -1598,9 +1608,7 @@ data AccountModel {
 }
 
 fn login_for(name: AccountName) -> Reply {
-  spelling = DrawnName { name, is_upper: false }.spelling()
-  body = json.object().put("name", spelling).put("password", "a long password")
-  anonymous().post("/login", body.finish())
+  send_login(DrawnName { name, is_upper: false }.spelling())
 }
 
 // However an account is made, its name's code is spent.
@@ -1615,14 +1623,14 @@ fn AccountModel.remove(edit self, name: AccountName) {
 }
 
 fn AccountModel.start(edit self, drawn: DrawnName, password: Str) {
-  start(["MAILROOM_NAME={drawn.spelling()}", "MAILROOM_PASSWORD={password}"])
+  start_as(drawn.spelling(), password)
   if @sessions.has(drawn.name) { @tried_while_taken.add(drawn.spelling().lower_ascii()) }
 }
 
 fn AccountModel.play(edit self, step: AccountStep) {
   match step {
     :start(drawn) => {
-      @start(drawn, "a long password")
+      @start(drawn, usual_password)
       if @past_mailrooms.has(drawn.name) or @tried_while_taken.has(drawn.spelling().lower_ascii()) {
         return
       }
@@ -1648,7 +1656,7 @@ fn AccountModel.play(edit self, step: AccountStep) {
     }
     :leave(name) => {
       session = @sessions.get(name) else return
-      expect session.call("DELETE", "/me", `{"password":"a long password"}`).status() == 204
+      expect leave_with_password(session).status() == 204
       @remove(name)
     }
   }

@@ -39,6 +39,13 @@ pub fn open_game(mailroom: TestClient, plan: Plan) {
   expect mailroom.post("/rigged/firm", json.encode(plan)).status() == 204
 }
 
+// Opens the game in a firm of four people, who each know the one before and the one after. Returns
+// its path.
+pub fn open_corridor(mailroom: TestClient) -> Text {
+  open_game(mailroom, Plan { floors: [1, 2, 3, 4], links: [(0, 1), (1, 2), (2, 3)] })
+  game_path
+}
+
 pub fn deal(player: TestClient, chain: List<PersonId>) -> Reply {
   reply = player.post("/rigged/deal", json.encode(Chain { chain }))
   expect reply.status() == 204

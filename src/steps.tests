@@ -4,9 +4,13 @@ import json
 import server/scenarios { Reply, TestClient, anonymous, as_user, power_loss, start, wait }
 import ./rigged
 import ./sample { office_hours_json, utc }
+import ./standings { Standing }
 import ./views { ParcelView }
 
 // ## Accounts
+
+// Every account has this one, unless its scene says otherwise.
+pub const usual_password = "a long password"
 
 pub fn invite(mailroom: TestClient, name: Str) -> Reply {
   mailroom.post("/invitations", json.object().put("name", name).finish())
@@ -14,32 +18,38 @@ pub fn invite(mailroom: TestClient, name: Str) -> Reply {
 
 pub fn code_for(name: Str) -> Text { invite(log_in("mailroom"), name).text_at("code") }
 
-pub fn send_sign_up(name: Str, code: Str, password: Str = "a long password") -> Reply {
+pub fn send_sign_up(name: Str, code: Str, password: Str = usual_password) -> Reply {
   body = json.object().put("name", name).put("password", password).put("code", code)
   anonymous().post("/join", body.finish())
 }
 
 pub fn sign_up(name: Str) -> TestClient {
-  body = "name={name}&password={name}+password&code={code_for(name)}"
-  as_user(name).with_login(anonymous().post("/join", body, :form))
+  as_user(name).with_login(send_sign_up(name, code_for(name)))
 }
 
-pub fn send_login(name: Str) -> Reply {
-  anonymous().post("/login", "name={name}&password={name}+password", :form)
+pub fn send_login(name: Str, password: Str = usual_password) -> Reply {
+  anonymous().post("/login", json.object().put("name", name).put("password", password).finish())
 }
 
 pub fn log_in(name: Str) -> TestClient { as_user(name).with_login(send_login(name)) }
 
-pub fn start_as(name: Str) {
-  start(["MAILROOM_NAME={name}", "MAILROOM_PASSWORD={name} password"])
+pub fn leave_with_password(client: TestClient) -> Reply {
+  client.call("DELETE", "/me", json.object().put("password", usual_password).finish())
+}
+
+// Starts or restarts the server, with these settings for the mailroom's account.
+pub fn start_as(name: Str, password: Str = usual_password) {
+  start(["MAILROOM_NAME={name}", "MAILROOM_PASSWORD={password}"])
 }
 
 // ## Hosting a game
 
+// The path of the game that this reply shows.
+pub fn path_of(reply: Reply) -> Text { "/games/{reply.text_at("id")}" }
+
 // Opens a game of 20 hourly rounds, and returns its path.
 pub fn open_game(mailroom: TestClient) -> Text {
-  opened = mailroom.post("/games", `{"name":"Spring post","rounds":20,"round_seconds":3600}`)
-  "/games/{opened.text_at("id")}"
+  path_of(mailroom.post("/games", `{"name":"Spring post","rounds":20,"round_seconds":3600}`))
 }
 
 pub fn send_timetabled_game(mailroom: TestClient, timetable: Str) -> Reply {
@@ -50,7 +60,7 @@ pub fn send_timetabled_game(mailroom: TestClient, timetable: Str) -> Reply {
 }
 
 pub fn open_office_game(mailroom: TestClient) -> Text {
-  "/games/{send_timetabled_game(mailroom, office_hours_json).text_at("id")}"
+  path_of(send_timetabled_game(mailroom, office_hours_json))
 }
 
 pub fn call_round(mailroom: TestClient, game: Str, round: Int) -> Reply {
@@ -104,9 +114,12 @@ pub fn holders(player: TestClient, game: Str) -> List<Int> {
   List.filled_by(hand.int_at("parcels.size"), at => hand.int_at("parcels.{at}.holder.id"))
 }
 
+pub fn standings_in(client: TestClient, game: Str) -> List<Standing> {
+  json.decode<List<Standing>>(client.get("{game}/standings").json_at("standings"))
+}
+
 pub fn ranked_names(client: TestClient, game: Str) -> List<Text> {
-  reply = client.get("{game}/standings")
-  List.filled_by(reply.int_at("standings.size"), at => reply.text_at("standings.{at}.name"))
+  standings_in(client, game).map(standing => standing.name)
 }
 
 pub fn newest_round(player: TestClient) -> Int { player.get("/games").int_at("games.0.round") }
