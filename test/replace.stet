@@ -1,5 +1,5 @@
 // Replaces both mailrooms in older data, on the built server, which can check their passwords.
-// src/main.tests says how two_mailrooms/ was saved.
+// src/scenes/older_data.tests says how two_mailrooms/ was saved.
 import exec
 import io
 import ./built { enter, is_refused_login, start }
