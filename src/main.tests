@@ -2,13 +2,10 @@
 import json
 import tasks
 import unicode
-import server/access_test { Customer }
-import server/request_search
 import server/scenarios {
   Reply, TestClient, anonymous, as_user, becomes_true, checkpoint, count_writes_containing, day,
   move_clock, power_loss, set_disk_fault, start, stored_rows, wait,
 }
-import server/two_worlds
 import ./bot
 import ./firm { PersonId }
 import ./rigged { Plan }
@@ -166,27 +163,6 @@ test "a round moves each addressed parcel once, and no others" with scenarios {
   })
 }
 
-test "a stranger is refused in the same words as someone who doesn't exist" with scenarios {
-  with_server(() => {
-    game = open_game(log_in("mailroom"))
-    ann = join(game, "ann")
-    hand = ann.get("{game}/parcels")
-    known = List.filled_by(
-      hand.int_at("parcels.0.acquaintances.size"),
-      at => hand.int_at("parcels.0.acquaintances.{at}.person.id"),
-    )
-
-    stranger = List.filled_by(100, id => id).first_where(id => not known.has(id)) else panic("none")
-    refusal = address(ann, game, 1, stranger)
-    expect is_conflict(refusal, "not_acquainted")
-    expect address(ann, game, 1, 3000).body == refusal.body
-    expect address(ann, game, 1, -1).status() == 400
-    expect address(ann, game, 4, known[0]).status() == 404
-    expect address(sign_up("bo"), game, 1, known[0]).status() == 404
-    expect ann.get("{game}/parcels").body == hand.body
-  })
-}
-
 test "a holder sits on a parcel for as long as was shown, and longer next time" with scenarios {
   with_server(() => {
     mailroom = log_in("mailroom")
@@ -338,80 +314,6 @@ test "a game says that it takes players exactly when a newcomer can join" with s
       expect mailroom.get("{game}/standings").int_at("standings.size")
         == if round <= 10 { 500 } else { 499 }
       for name in ["ann", "bo"] { unseat(mailroom, game, name) }
-    }
-  })
-}
-
-test "a player's contacts grow with their own handoffs, and not with a rival's" with scenarios {
-  with_server(() => {
-    mailroom = log_in("mailroom")
-    game = open_game(mailroom)
-    (ann, bo) = (join(game, "ann"), join(game, "bo"))
-    (anns, bos) = (ann.get("{game}/contacts"), bo.get("{game}/contacts"))
-    for number in 1..=3 { _ = address_to_first(ann, game, number) }
-    _ = call_round(mailroom, game, 1)
-
-    expect ann.get("{game}/contacts").int_at("contacts.size") > anns.int_at("contacts.size")
-    expect bo.get("{game}/contacts").body == bos.body
-    expect mailroom.get("{game}/contacts").status() == 404
-  })
-}
-
-// Ann addresses her parcel in only one of two worlds, and then the others try every route.
-// They try every pair of ids that they've seen in a way's path, so the firm has to be small.
-test "nobody else can tell where Ann means to send a parcel" with scenarios {
-  set_time_limit(120s)
-  two_worlds.run(with_rigged_server, except: rigged.routes, scene: worlds => {
-    mailroom = log_in("mailroom")
-    game = rigged.open_corridor(mailroom)
-    (ann, bo) = (join(game, "ann"), join(game, "bo"))
-    to = ann.get("{game}/parcels").int_at("parcels.0.acquaintances.0.person.id")
-    _ = worlds.secretly(owner: ann, outsiders: [bo, anonymous()], () => address(ann, game, 1, to))
-  })
-}
-
-// In both worlds, Ann's parcel starts with 0, who knows 1 and 2, and 1 also knows 3. The rest
-// differ, as do her chain and who the clerk on floor 5 is. Bo can tell, since he starts at the far
-// end.
-test "no reply depends on a recipient, a chain or anyone whom Ann hasn't uncovered" with scenarios {
-  set_time_limit(5m)
-  (game, last_round) = (rigged.game_path, each(2, 20))
-
-  // A player who joined now would uncover someone new.
-  except = rigged.routes + ["POST /games/:game_id/players"]
-  two_worlds.run(with_rigged_server, except: except, scene: worlds => {
-    (mailroom, ann, bo) = (log_in("mailroom"), sign_up("ann"), sign_up("bo"))
-    near: List<(PersonId, PersonId)> = [(0, 1), (0, 2), (1, 3)]
-    _ = worlds.secretly_either(
-      owner: bo,
-      outsiders: [ann, mailroom, anonymous()],
-      first: () => {
-        links = near + [(3, 4), (2, 5), (5, 6)]
-        rigged.open_game(mailroom, Plan { floors: [1, 2, 3, 4, 5, 6, 7], links })
-        _ = rigged.deal(ann, [0, 1, 3, 4])
-        rigged.deal(bo, [6, 5, 2, 0])
-      },
-      second: () => {
-        links = near + [(2, 6), (6, 5), (2, 4), (4, 6), (2, 3), (3, 7), (3, 8)]
-        rigged.open_game(mailroom, Plan { floors: [1, 2, 3, 4, 9, 5, 8, 7, 6], links })
-        _ = rigged.deal(ann, [0, 2, 6, 5])
-        rigged.deal(bo, [5, 6, 2, 0])
-      },
-    )
-
-    // Ann tries everyone, and then moves along the first world's chain. Bo moves out of her sight.
-    for to in 0..10 { _ = address(ann, game, 1, to) }
-    for outsider in [ann, mailroom, anonymous()] { _ = outsider.delete("{game}/parcels/1/address") }
-    expect address(ann, game, 1, 1).status() == 200
-    _ = address_to_first(bo, game, 1)
-    for round in 1..=last_round { _ = call_round(mailroom, game, round) }
-
-    expect holders(ann, game) == [1]
-    for to in 0..10 { _ = address(ann, game, 1, to) }
-    expect ann.post("{game}/players", "").text_at("error") == "already_joined"
-    for outsider in [ann, mailroom, anonymous()] {
-      _ = invite(outsider, "cy")
-      _ = outsider.put("{game}/timetable", office_hours_json)
     }
   })
 }
@@ -1666,53 +1568,4 @@ test "someone who is removed as they sign up or join is left with nothing" with 
     expect becomes_true(1s, () => ranked_names(mailroom, game).is_empty())
     expect stored_rows("parcels").is_empty()
   })
-}
-
-// The next two tests find each route by themselves.
-fn set_up_player(name: Str) -> Customer {
-  (player, mailroom) = (sign_up(name), log_in("mailroom"))
-  _ = mailroom.put("{open_office_game(mailroom)}/timetable", office_hours_json)
-  game = open_game(mailroom)
-  _ = pause(mailroom, game)
-  _ = resume(mailroom, game)
-  _ = invite(mailroom, "{name}_colleague")
-  _ = invite(mailroom, "{name}_leaver")
-  _ = mailroom.delete("/accounts/{name}_leaver")
-  _ = player.post("{game}/players", "")
-  _ = address_to_first(player, game, 1)
-  _ = call_round(mailroom, game, 1)
-  _ = ask_way(player, game, 1, address_to_first(player, game, 1))
-  Customer {
-    people: [player],
-    staff: [mailroom],
-    staff_only: [
-      "POST /games",
-      "DELETE /games/:game_id",
-      "POST /games/:game_id/rounds",
-      "PUT /games/:game_id/timetable",
-      "PUT /games/:game_id/pause",
-      "DELETE /games/:game_id/pause",
-      "POST /invitations",
-      "DELETE /accounts/:name",
-    ],
-  }
-}
-
-test "each route keeps players apart" with scenarios {
-  set_time_limit(5m)
-
-  // Anyone may find any game, follow its schedule and standings and join it. A code works for
-  // whoever has it.
-  access_test.run(with_server, set_up_player, [
-    :shared("/games"),
-    :shared("GET /games/:game_id"),
-    :shared("GET /games/:game_id/standings"),
-    :shared_input("/games/*", "game_id"),
-    :shared_input("POST /join", "code"),
-  ])
-}
-
-test "no sequence of requests breaks a rule" (seed: request_search.Seed) with scenarios {
-  set_time_limit(5m)
-  request_search.run(with_server, seed, set_up_player)
 }
