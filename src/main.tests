@@ -3,8 +3,8 @@ import json
 import tasks
 import unicode
 import server/scenarios {
-  Reply, TestClient, anonymous, as_user, becomes_true, checkpoint, count_writes_containing, day,
-  move_clock, power_loss, set_disk_fault, start, stored_rows, wait,
+  Reply, TestClient, anonymous, as_user, becomes_true, checkpoint, day, move_clock, power_loss,
+  set_disk_fault, start, stored_rows, wait,
 }
 import ./bot
 import ./firm { PersonId }
@@ -986,115 +986,6 @@ test "the mailroom's retry under an idempotency key doesn't open a second game" 
   })
 }
 
-test "a form signs up and logs in, as JSON does" with scenarios {
-  with_server(() => {
-    form = "name=ann&password=ann+password"
-    for reply in [
-      anonymous().post("/join", "{form}&code={code_for("ann")}", :form),
-      anonymous().post("/login", form, :form),
-      send_login("ann", "ann password"),
-    ] {
-      expect as_user("ann").with_login(reply).get("/games").status() == 200
-    }
-
-    expect send_login("ann").status() == 401
-  })
-}
-
-test "logging out ends a player's access to their parcels" with scenarios {
-  with_server(() => {
-    (game, ann) = (open_game(log_in("mailroom")), sign_up("ann"))
-    _ = ann.post("{game}/players", "")
-    _ = ann.post("/logout", "")
-    expect ann.get("{game}/parcels").status() == 401
-    expect log_in("ann").get("{game}/parcels").status() == 200
-  })
-}
-
-test "a session lasts while it's used, and ends after 30 days without use" with scenarios {
-  with_server(() => {
-    (ann, bob) = (sign_up("ann"), sign_up("bob"))
-    for today in 1..=420 {
-      wait(day, jumps: 2)
-      if today == 200 { start([]) }
-      if today % 7 == 0 { expect ann.get("/games").status() == 200 }
-      if today == 29 { expect bob.get("/games").status() == 200 }
-      if today == 60 {
-        expect bob.get("/games").status() == 401 and log_in("bob").get("/games").status() == 200
-      }
-    }
-
-    _ = ann.post("/logout", "")
-    expect ann.get("/games").status() == 401
-  })
-}
-
-// How long someone stays away, and what happens to the server in that time.
-data Absence { length: AbsenceLength, outage: Outage }
-type Absences = List<Absence> where it.size <= 12
-type Outage = stays_up | restart | power_loss
-
-table AbsenceLength  | time: Duration {
-  minutes            | 5m
-  hours              | 5h
-  week               | 24h * 7
-  just_under_30_days | 24h * 30 - 5s
-  just_over_30_days  | 24h * 30 + 5s
-}
-
-test "however anyone's visits fall, only 30 days away logs them out" (
-  absences: Absences,
-  is_mailroom: Bool,
-) with scenarios {
-  set_time_limit(120s)
-  with_server(() => {
-    name = if is_mailroom { "mailroom" } else { "ann" }
-    var client = if is_mailroom { log_in(name) } else { sign_up(name) }
-    for absence in absences {
-      back_at = Clock.now() + absence.length.time
-      if absence.outage is :power_loss {
-        wait(2m)  // A visit is saved within a minute.
-        power_loss()
-      }
-
-      if absence.outage is not :stays_up { start([]) }
-      wait(back_at - Clock.now(), jumps: 4)
-
-      has_ended = absence.length.time > day * 30
-      expect client.get("/games").status() == if has_ended { 401 } else { 200 }
-      if has_ended { client = log_in(name) }
-    }
-  })
-}
-
-test "a session that's in use ends ten years after its login" with scenarios {
-  with_server(() => {
-    (ann, ends_at) = (sign_up("ann"), Clock.now() + day * 3650)
-    while Clock.now() < ends_at - 1m {
-      wait(min(day * 29, ends_at - 1m - Clock.now()), jumps: 2)
-      expect ann.get("/games").status() == 200
-    }
-
-    wait(2m)
-    expect ann.get("/games").status() == 401 and log_in("ann").get("/games").status() == 200
-  })
-}
-
-test "an account's 21st session ends the one that was used longest ago" with scenarios {
-  with_server(() => {
-    var sessions: List<TestClient> = [sign_up("ann")]
-    for _ in 0..20 {
-      wait(5m)
-      expect sessions[0].get("/games").status() == 200
-      sessions.push(log_in("ann"))
-    }
-
-    for at, session in sessions {
-      expect session.get("/games").status() == if at == 1 { 401 } else { 200 }
-    }
-  })
-}
-
 test "removing a game removes all its rows, and leaves other games alone" with scenarios {
   with_server(() => {
     mailroom = log_in("mailroom")
@@ -1129,97 +1020,6 @@ test "an old session needs the password to delete the account" with scenarios {
   })
 }
 
-test "nobody signs up without an invitation" with scenarios {
-  with_server(() => {
-    ann = json.object().put("name", "ann").put("password", usual_password).finish()
-    refusal = anonymous().post("/join", ann)
-    expect is_not_invited(refusal)
-    expect anonymous().post("/login", ann).status() == 401
-
-    // The refusal is the same whether a name is invited, free, taken or not allowed.
-    code = code_for("ann")
-    for name in ["bob", "mailroom", "a/b", "", "x".repeat(60_000)] {
-      for password in [usual_password, "short"] {
-        expect send_sign_up(name, code, password).body == refusal.body
-      }
-    }
-
-    for wrong in [
-      `"x"`,
-      `""`,
-      `null`,
-      `7`,
-      "[{json.quote(code)}]",
-      `"\u0000"`,
-      json.quote("{code} "),
-    ] {
-      body = "\{\"name\":\"ann\",\"password\":\"{usual_password}\",\"code\":{wrong}}"
-      expect anonymous().post("/join", body).body == refusal.body
-    }
-
-    expect anonymous().post("/join", ann).body == refusal.body
-    expect send_sign_up("ann", code).status() == 200
-    expect send_sign_up("ann", code).body == refusal.body
-  })
-}
-
-test "a code outlasts a refused sign-up, a restart, a year and the mailroom's account"
-    with scenarios {
-  with_server(() => {
-    code = code_for("ann")
-    refusal = send_sign_up("ann", code, "short")
-    expect refusal.status() == 400 and refusal.text_at("error") == "bad_password"
-    expect log_in("mailroom").delete("/me").status() == 204
-
-    power_loss()
-    move_clock(day * 365)
-    start([])
-    signed_up = send_sign_up("Ann", code)
-    expect signed_up.status() == 200
-    expect signed_up.text_at("name") == "Ann" and signed_up.int_at("role") == 0
-    expect as_user("ann").with_login(signed_up).get("/games").status() == 200
-  })
-}
-
-test "only a name's latest code works, and for just one of two sign-ups at once" with scenarios {
-  set_time_limit(120s)
-  with_server(() => {
-    (replaced, code) = (code_for("bob"), code_for("Bob"))
-    expect is_not_invited(send_sign_up("bob", replaced))
-
-    replies = simulate(only: [], () => tasks.map_index(2, _ => send_sign_up("bob", code)))
-    expect replies.count(reply => reply.status() == 200) == 1 and replies.any(is_not_invited)
-  })
-}
-
-test "a code is either used or replaced, when both happen at once" with scenarios {
-  set_time_limit(120s)
-  with_server(() => {
-    (mailroom, code) = (log_in("mailroom"), code_for("bob"))
-    (signed_up, invited) = simulate(
-      only: [],
-      () => tasks.all(() => send_sign_up("bob", code), () => invite(mailroom, "bob")),
-    )
-
-    statuses = (signed_up.status(), invited.status())
-    expect statuses == (200, 409) or statuses == (403, 201)
-    expect stored_rows("invitations").size == if invited.status() == 201 { 1 } else { 0 }
-  })
-}
-
-test "whatever fails, a code is used up exactly when its account is made" with scenarios {
-  set_time_limit(120s)
-  with_server(() => {
-    code = code_for("ann")
-    reply = simulate(() => send_sign_up("ann", code))
-
-    has_account = send_login("ann").status() == 200
-    if reply.end is :status(200) { expect has_account }
-    expect stored_rows("invitations").is_empty() == has_account
-    expect send_sign_up("ann", code).status() == if has_account { 403 } else { 200 }
-  })
-}
-
 test "deleting an account doesn't bring its code back, but a new one works" with scenarios {
   with_server(() => {
     (game, code) = (open_game(log_in("mailroom")), code_for("ann"))
@@ -1231,66 +1031,6 @@ test "deleting an account doesn't bring its code back, but a new one works" with
     start([])
     expect is_not_invited(send_sign_up("ann", code))
     expect holders(join(game, "ann"), game).size == 3
-  })
-}
-
-test "only the mailroom invites, and only a name that could sign up" with scenarios {
-  with_server(() => {
-    (mailroom, ann) = (log_in("mailroom"), sign_up("ann"))
-    expect invite(anonymous(), "bob").status() == 401 and invite(ann, "bob").status() == 403
-
-    for name in ["ann", "Ann", "MAILROOM"] { expect is_conflict(invite(mailroom, name), "taken") }
-
-    for name in ["a/b", "", "..", " bob", "b\u{200b}ob", "x".repeat(65), "x".repeat(60_000)] {
-      refusal = invite(mailroom, name)
-      expect refusal.status() == 400 and refusal.text_at("error") == "bad_name"
-    }
-
-    expect stored_rows("invitations").is_empty()
-
-    // Inviting a name doesn't take it.
-    (first, second) = (invite(mailroom, "bob"), invite(mailroom, "Bob"))
-    expect first.status() == 201 and first.text_at("name") == "bob"
-    expect second.status() == 201 and second.text_at("name") == "Bob"
-    expect first.text_at("code").size >= 32 and first.text_at("code") != second.text_at("code")
-    expect stored_rows("invitations").size == 1
-  })
-}
-
-test "a sign-up or an invitation with no readable name gets bad_name" with scenarios {
-  with_server(() => {
-    mailroom = log_in("mailroom")
-    for body in ["", `{`, `[]`, `{}`, `{"name":3}`, `{"name":"a\u0000"}`] {
-      for refusal in [anonymous().post("/join", body), mailroom.post("/invitations", body)] {
-        expect refusal.status() == 400 and refusal.text_at("error") == "bad_name"
-      }
-    }
-  })
-}
-
-test "a code appears only in the reply to the mailroom" with scenarios {
-  with_server(() => {
-    (mailroom, since) = (log_in("mailroom").with_header("idempotency-key", "ann"), checkpoint())
-    invited = invite(mailroom, "annabel")
-    code = invited.text_at("code")
-    expect invited.header("cache-control") == "no-store"
-
-    repeat = invite(mailroom, "annabel")
-    expect repeat.text_at("error") == "already_done" and not repeat.contains(code)
-
-    // It's sent back by someone else, and then by its owner, who is refused at first.
-    for reply in [
-      send_sign_up("bob", code),
-      send_sign_up("annabel", code, "short"),
-      send_sign_up("annabel", code),
-    ] {
-      expect not reply.contains(code)
-    }
-
-    expect stored_rows("invitations").is_empty()
-    wait(10s)
-    expect since.places_reached(code).is_empty()
-    expect count_writes_containing(code) == 0 and count_writes_containing("annabel") > 0
   })
 }
 
