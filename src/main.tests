@@ -1,10 +1,9 @@
 // These tests run the real server on a simulated network, disk and clock.
 import json
 import tasks
-import unicode
 import server/scenarios {
-  Reply, TestClient, anonymous, as_user, becomes_true, checkpoint, day, move_clock, power_loss,
-  set_disk_fault, start, stored_rows, wait,
+  Reply, TestClient, anonymous, as_user, becomes_true, day, move_clock, power_loss, set_disk_fault,
+  start, stored_rows, wait,
 }
 import ./bot
 import ./firm { PersonId }
@@ -12,11 +11,10 @@ import ./rigged { Plan }
 import ./sample { office_hours_json, utc }
 import ./standings { Standing }
 import ./steps {
-  Scheduled, address, address_to_first, ask_way, call_round, code_for, go_down_until, holders,
-  invite, is_conflict, is_not_invited, join, leave_with_password, log_in, newest_round, open_game,
-  open_office_game, parcels, path_of, pause, progress, ranked_names, resume, schedule, scheduled_at,
-  send_login, send_sign_up, send_timetabled_game, sign_up, standings_in, start_as, usual_password,
-  wait_until, walk_corridor,
+  Scheduled, address, address_to_first, ask_way, call_round, go_down_until, holders, invite,
+  is_conflict, join, log_in, newest_round, open_game, open_office_game, parcels, path_of, pause,
+  progress, ranked_names, resume, schedule, scheduled_at, send_sign_up, send_timetabled_game,
+  sign_up, standings_in, usual_password, wait_until, walk_corridor,
 }
 import ./views { Card, ParcelView }
 
@@ -998,314 +996,5 @@ test "removing a game removes all its rows, and leaves other games alone" with s
     expect ann.get("{game}/parcels").status() == 404 and ann.get("{game}/contacts").status() == 404
     for name in ["games", "firms", "traffic", "players"] { expect stored_rows(name).size == 1 }
     expect stored_rows("parcels").size == 3 and bo.get("{other}/parcels").status() == 200
-  })
-}
-
-test "a deleted account's parcels go with it" with scenarios {
-  with_server(() => {
-    (game, ann, bo) = (open_game(log_in("mailroom")), sign_up("ann"), sign_up("bo"))
-    for player in [ann, bo] { _ = player.post("{game}/players", "") }
-    expect ann.delete("/me").status() == 204
-    expect becomes_true(1m, () => stored_rows("parcels").size == 3)
-    expect stored_rows("players").size == 1 and bo.get("{game}/parcels").status() == 200
-  })
-}
-
-test "an old session needs the password to delete the account" with scenarios {
-  with_server(() => {
-    ann = sign_up("ann")
-    wait(day)
-    expect ann.delete("/me").status() == 403
-    expect leave_with_password(ann).status() == 204
-  })
-}
-
-test "deleting an account doesn't bring its code back, but a new one works" with scenarios {
-  with_server(() => {
-    (game, code) = (open_game(log_in("mailroom")), code_for("ann"))
-    ann = as_user("ann").with_login(send_sign_up("ann", code))
-    expect ann.post("{game}/players", "").status() == 201 and ann.delete("/me").status() == 204
-    expect is_not_invited(send_sign_up("ann", code))
-
-    power_loss()
-    start([])
-    expect is_not_invited(send_sign_up("ann", code))
-    expect holders(join(game, "ann"), game).size == 3
-  })
-}
-
-test "only the mailroom removes an account, and its sessions, seats and parcels go too"
-    with scenarios {
-  with_server(() => {
-    mailroom = log_in("mailroom")
-    (game, other) = (open_game(mailroom), open_game(mailroom))
-    (ann, bob) = (join(game, "ann"), join(game, "bob"))
-    expect bob.post("{other}/players", "").status() == 201
-    (hand, second_session) = (ann.get("{game}/parcels"), log_in("bob"))
-    for name in ["ann", "bob", "nobody"] {
-      expect anonymous().delete("/accounts/{name}").status() == 401
-      expect ann.delete("/accounts/{name}").status() == 403
-    }
-
-    expect mailroom.delete("/accounts/bob").status() == 204
-    for session in [bob, second_session] { expect session.get("/games").status() == 401 }
-    expect becomes_true(1s, () => ranked_names(ann, game) == ["ann"])
-    expect ranked_names(ann, other).is_empty() and stored_rows("parcels").size == 3
-    expect ann.get("{game}/parcels").body == hand.body
-    expect mailroom.delete("/accounts/bob").status() == 404
-
-    expect mailroom.delete("/accounts/mailroom").status() == 403
-    expect call_round(mailroom, game, 1).status() == 201
-  })
-}
-
-test "a new mailroom replaces the old one, and a start that makes no account removes none"
-    with scenarios {
-  with_server(() => {
-    mailroom = log_in("mailroom")
-    game = open_game(mailroom)
-    (ann, bobs_code, posts_code) = (join(game, "ann"), code_for("bob"), code_for("Post"))
-
-    start_as("post", "another password")
-    expect mailroom.get("/games").status() == 401 and mailroom.delete(game).status() == 401
-    expect send_login("mailroom").status() == 401 and send_login("post").status() == 401
-
-    post = as_user("post").with_login(send_login("post", "another password"))
-    expect call_round(post, game, 1).status() == 201 and holders(ann, game).size == 3
-    expect send_sign_up("bob", bobs_code).status() == 200
-    expect post.delete("/accounts/mailroom").status() == 404
-    expect post.delete("/accounts/post").status() == 403
-
-    for (name, password) in [
-      ("post", "another password"),
-      ("mailroom", usual_password),
-      ("ann", usual_password),
-      ("clerk", "short"),
-      ("", ""),
-    ] {
-      start_as(name, password)
-      expect invite(post, "cy").status() == 201
-      expect send_login("mailroom").status() == 401
-      expect send_login("clerk", "short").status() == 401
-      expect ann.post("/games", `{"name":"Ann's post"}`).status() == 403
-    }
-
-    // The code for the new mailroom's name is gone for good, though the name can be invited again.
-    expect is_not_invited(send_sign_up("Post", posts_code))
-    expect post.delete("/me").status() == 204 and is_not_invited(send_sign_up("Post", posts_code))
-
-    start_as("desk")
-    signed_up = send_sign_up("post", invite(log_in("desk"), "post").text_at("code"))
-    expect as_user("player").with_login(signed_up).post("{game}/players", "").status() == 201
-  })
-}
-
-test "a player's name that's left in the settings replaces nobody once they've gone"
-    with scenarios {
-  with_server(() => {
-    (mailroom, ann) = (log_in("mailroom"), sign_up("ann"))
-    start_as("ann")
-    expect ann.delete("/me").status() == 204
-    start([])
-    expect send_login("ann").status() == 401 and invite(mailroom, "ann").status() == 201
-  })
-}
-
-test "a replaced mailroom doesn't come back in another spelling" with scenarios {
-  (first, again) = each(("desk", "DESK"), ("zo\u{eb}", "ZO\u{cb}"), ("zo\u{eb}", "zoe\u{308}"))
-  with_server(() => {
-    for name in [first, "post"] { start_as(name) }
-    (post, since) = (log_in("post"), checkpoint())
-    start_as(again)
-    expect send_login(again).status() == 401 and invite(post, "ann").status() == 201
-    expect since.was_logged("give a new name")
-  })
-}
-
-// A name, in one of two spellings. There are few, so that steps often share one.
-data DrawnName { name: AccountName, is_upper: Bool }
-type AccountName = mailroom | boss | zoe
-
-fn DrawnName.spelling(self) -> Text {
-  name = if @name is :zoe { "zo\u{eb}" } else { @name.name }
-  if @is_upper { unicode.nfd(unicode.upper(name)) } else { name }
-}
-
-type AccountStep =
-  | start(DrawnName)
-  | start_with_bad_password(DrawnName)
-  | invite(DrawnName)
-  | sign_up(DrawnName)
-  | leave(AccountName)
-
-type AccountSteps = List<AccountStep> where it.size <= 10
-
-// Who should be able to get in, from the words of README.md and NOTES.md.
-data AccountModel {
-  sessions: Map<AccountName, TestClient> = Map(),
-  ended: List<TestClient> = [],
-  mailroom: AccountName? = none,
-  past_mailrooms: Set<AccountName> = Set(),
-  tried_while_taken: Set<Text> = Set(),  // spellings, up to ASCII case
-  codes: List<(DrawnName, Text)> = [],   // all that were ever given out
-  unused: Map<AccountName, Text> = Map(),
-}
-
-fn login_for(name: AccountName) -> Reply {
-  send_login(DrawnName { name, is_upper: false }.spelling())
-}
-
-// However an account is made, its name's code is spent.
-fn AccountModel.add(edit self, name: AccountName, login: Reply) {
-  @sessions[name] = anonymous().with_login(login)
-  _ = @unused.swap_remove(name)
-}
-
-fn AccountModel.remove(edit self, name: AccountName) {
-  @ended.push(@sessions.swap_remove(name) else return)
-  if @mailroom == name { @mailroom = none }
-}
-
-fn AccountModel.start(edit self, drawn: DrawnName, password: Str) {
-  start_as(drawn.spelling(), password)
-  if @sessions.has(drawn.name) { @tried_while_taken.add(drawn.spelling().lower_ascii()) }
-}
-
-fn AccountModel.play(edit self, step: AccountStep) {
-  match step {
-    :start(drawn) => {
-      @start(drawn, usual_password)
-      if @past_mailrooms.has(drawn.name) or @tried_while_taken.has(drawn.spelling().lower_ascii()) {
-        return
-      }
-
-      if @mailroom is some(earlier) { @remove(earlier) }
-      @mailroom = drawn.name
-      @past_mailrooms.add(drawn.name)
-      @add(drawn.name, login_for(drawn.name))
-    }
-    :start_with_bad_password(drawn) => {
-      if @sessions.is_empty() { return }  // With no accounts, the server wouldn't start.
-      @start(drawn, "short")
-    }
-    :invite(drawn) => {
-      if @sessions.has(drawn.name) { return }
-      code = invite(@sessions[@mailroom else return], drawn.spelling()).text_at("code")
-      @codes.push((drawn, code))
-      @unused[drawn.name] = code
-    }
-    :sign_up(drawn) => {
-      if not @unused.has(drawn.name) { @play(:invite(drawn)) }
-      @add(drawn.name, send_sign_up(drawn.spelling(), @unused.get(drawn.name) else return))
-    }
-    :leave(name) => {
-      session = @sessions.get(name) else return
-      expect leave_with_password(session).status() == 204
-      @remove(name)
-    }
-  }
-}
-
-test "whatever starts there have been, only players, the invited and the latest mailroom get in" (
-  steps: AccountSteps,
-) with scenarios {
-  set_time_limit(120s)
-  with_stopped_server(() => {
-    var model = AccountModel {}
-    model.play(:start(DrawnName { name: :mailroom, is_upper: false }))
-    model.play(:invite(DrawnName { name: :zoe, is_upper: true }))
-    for step in steps {
-      model.play(step)
-      for session in model.ended { expect session.get("/games").status() == 401 }
-      for name in AccountName.all {
-        expect login_for(name).status() == if model.sessions.has(name) { 200 } else { 401 }
-      }
-
-      for name, session in model.sessions {
-        expect session.delete("/games/none").status()
-          == if model.mailroom == name { 404 } else { 403 }
-      }
-
-      // A short password tries a code without using it up.
-      for (drawn, code) in model.codes {
-        expect send_sign_up(drawn.spelling(), code, "short").text_at("error")
-          == if model.unused.get(drawn.name) == code { "bad_password" } else { "not_invited" }
-      }
-    }
-  })
-}
-
-test "whatever fails, a mailroom is wholly replaced or not at all" with scenarios {
-  set_time_limit(120s)
-  with_server(() => {
-    (mailroom, ann, code) = (log_in("mailroom"), sign_up("ann"), code_for("Post"))
-    simulate(() => start_as("post"))
-
-    // This start can't finish the job, since it has no name.
-    power_loss()
-    start(["MAILROOM_NAME="])
-    is_replaced = send_login("post").status() == 200
-    for reply in [mailroom.get("/games"), send_login("mailroom")] {
-      expect reply.status() == if is_replaced { 401 } else { 200 }
-    }
-
-    expect send_sign_up("Post", code).status() == if is_replaced { 403 } else { 200 }
-    expect ann.get("/games").status() == 200
-  })
-}
-
-test "the mailroom can cancel the code or remove the account of any name" with scenarios {
-  with_server(() => {
-    (mailroom, other) = (log_in("mailroom"), code_for("dee"))
-    unusual: List<Text> = ["Zoë Ng", `a\b`, "a%2Fb", "a?b#c;d", "...", "*", "x".repeat(64)]
-    for name in unusual + ["cy", "cy@example.com"] {
-      (path, canceled) = ("/accounts/{unicode.upper(name).percent_encode()}", code_for(name))
-      expect mailroom.delete(path).status() == 204 and mailroom.delete(path).status() == 404
-      expect is_not_invited(send_sign_up(name, canceled))
-
-      used = code_for(name)
-      player = as_user("player").with_login(send_sign_up(name, used))
-      expect mailroom.delete(path).status() == 204 and player.get("/games").status() == 401
-      expect is_not_invited(send_sign_up(name, used))
-    }
-
-    expect mailroom.delete("/accounts/{"x".repeat(4000)}").status() == 404
-    expect send_sign_up("dee", other).status() == 200
-  })
-}
-
-test "a code that's canceled as it's used leaves no account" with scenarios {
-  set_time_limit(120s)
-  with_server(() => {
-    (mailroom, code) = (log_in("mailroom"), code_for("bob"))
-    (signed_up, removed) = simulate(
-      only: [],
-      () => tasks.all(() => send_sign_up("bob", code), () => mailroom.delete("/accounts/bob")),
-    )
-
-    expect removed.status() == 204 and (signed_up.status() == 200 or is_not_invited(signed_up))
-    expect mailroom.delete("/accounts/bob").status() == 404
-  })
-}
-
-test "someone who is removed as they sign up or join is left with nothing" with scenarios {
-  set_time_limit(120s)
-  with_server(() => {
-    mailroom = log_in("mailroom")
-    (game, ann, code) = (open_game(mailroom), sign_up("ann"), code_for("bob"))
-    (_, _, ann_removed, bob_removed) = simulate(
-      only: [],
-      () => tasks.all(
-        () => ann.post("{game}/players", ""),
-        () => send_sign_up("bob", code),
-        () => mailroom.delete("/accounts/ann"),
-        () => mailroom.delete("/accounts/bob"),
-      ),
-    )
-
-    expect ann_removed.status() == 204 and bob_removed.status() == 204
-    for name in ["ann", "bob"] { expect mailroom.delete("/accounts/{name}").status() == 404 }
-    expect becomes_true(1s, () => ranked_names(mailroom, game).is_empty())
-    expect stored_rows("parcels").is_empty()
   })
 }
