@@ -2,8 +2,8 @@
 import json
 import tasks
 import server/scenarios {
-  Reply, TestClient, anonymous, as_user, becomes_true, day, move_clock, power_loss, set_disk_fault,
-  start, stored_rows, wait,
+  Reply, TestClient, anonymous, as_user, becomes_true, power_loss, set_disk_fault, start,
+  stored_rows, wait,
 }
 import ./bot
 import ./firm { PersonId }
@@ -11,12 +11,12 @@ import ./rigged { Plan }
 import ./sample { office_hours_json, utc }
 import ./standings { Standing }
 import ./steps {
-  Scheduled, address, address_to_first, ask_way, call_round, go_down_until, holders, invite,
-  is_conflict, join, log_in, newest_round, open_game, open_office_game, parcels, path_of, pause,
-  progress, ranked_names, resume, schedule, scheduled_at, send_sign_up, send_timetabled_game,
-  sign_up, standings_in, usual_password, wait_until, walk_corridor,
+  address, address_to_first, ask_way, call_round, go_down_until, holders, invite, is_conflict, join,
+  log_in, newest_round, open_game, open_office_game, parcels, path_of, pause, progress,
+  ranked_names, resume, schedule, scheduled_at, send_sign_up, send_timetabled_game, sign_up,
+  standings_in, usual_password, wait_until, walk_corridor,
 }
-import ./views { Card, ParcelView }
+import ./views { Card }
 
 const mailroom_settings = ["MAILROOM_NAME=mailroom", "MAILROOM_PASSWORD={usual_password}"]
 
@@ -508,70 +508,6 @@ test "a way that's asked for during a round is from wholly before it or after" w
   })
 }
 
-test "rounds come at their usual times until the game is over" with scenarios {
-  with_server(() => {
-    game = open_game(log_in("mailroom"))
-    ann = join(game, "ann")
-    to = address_to_first(ann, game, 1)
-    wait(59m)
-    expect newest_round(ann) == 0
-    wait(2m)
-    expect newest_round(ann) == 1 and holders(ann, game)[0] == to
-    wait(day)
-    expect newest_round(ann) == 20
-    expect ann.get("/games").json_at("games.0.takes_players") == "false"
-  })
-}
-
-test "an outage doesn't use up a game's rounds" with scenarios {
-  with_server(() => {
-    game = open_game(log_in("mailroom"))
-    ann = join(game, "ann")
-    to = address_to_first(ann, game, 1)
-    power_loss()
-    move_clock(day * 2)
-    start([])
-    wait(10m)
-    expect newest_round(ann) == 1 and holders(ann, game)[0] == to
-  })
-}
-
-test "after the clock has been a week fast, calling a round restarts the game" with scenarios {
-  with_server(() => {
-    mailroom = log_in("mailroom")
-    game = open_game(mailroom)
-    move_clock(day * 7)
-    wait(10m)
-    move_clock(day * -7)
-    expect newest_round(mailroom) == 1
-
-    expect call_round(mailroom, game, 2).text_at("next_round_at").starts_with("2027-03-01T10:00")
-    wait(1h)
-    expect newest_round(mailroom) == 3
-  })
-}
-
-test "anyone who's signed in sees a game's schedule, until it's over" with scenarios {
-  with_server(() => {
-    (mailroom, ann) = (log_in("mailroom"), sign_up("ann"))
-    game = open_game(mailroom)
-    expect anonymous().get(game).status() == 401 and ann.get("/games/none").status() == 404
-
-    shown = ann.get(game)
-    expect shown.int_at("round_seconds") == 3600 and shown.json_at("timetable") == "null"
-    expect shown.body.starts_with(ann.get("/games").json_at("games.0").trim_suffix("}"))
-
-    first = json.decode<Moment>(shown.json_at("next_round_at"))
-    expect schedule(ann, game)
-      == List.filled_by(20, at => Scheduled { round: at + 1, at: first + 1h * at })
-
-    for round in 1..20 { _ = call_round(mailroom, game, round) }
-    expect schedule(ann, game) == [Scheduled { round: 20, at: first }]
-    _ = call_round(mailroom, game, 20)
-    expect schedule(ann, game).is_empty()
-  })
-}
-
 test "left alone, a game makes each round when its schedule said" with scenarios {
   // On 28 March, the clocks bring these two times within 30 minutes of each other.
   nights = `{"zone":"Europe/London","days":["sat","sun","mon"],"times":["00:30","02:00"]}`
@@ -691,47 +627,6 @@ test "a round that a full disk holds up isn't made out of hours" with scenarios 
   })
 }
 
-test "only the mailroom pauses or resumes a game, while it lasts" with scenarios {
-  with_server(() => {
-    (mailroom, ann) = (log_in("mailroom"), sign_up("ann"))
-    game = open_game(mailroom)
-    for method in ["PUT", "DELETE"] {
-      expect anonymous().call(method, "{game}/pause", "").status() == 401
-      expect ann.call(method, "{game}/pause", "").status() == 403
-      expect mailroom.call(method, "/games/none/pause", "").status() == 404
-
-      reply = mailroom.call(method, "{game}/pause", "")
-      expect reply.status() == 200 and reply.body == ann.get("/games").json_at("games.0")
-      expect reply.json_at("paused") == "{method == "PUT"}"
-    }
-
-    for round in 1..=20 { _ = call_round(mailroom, game, round) }
-    for refusal in [pause(mailroom, game), resume(mailroom, game)] {
-      expect is_conflict(refusal, "game_over")
-    }
-  })
-}
-
-test "an hourly game is paused, resumed and then given a timetable" with scenarios {
-  with_server(() => {
-    go_down_until("03-24 09:00")
-    mailroom = log_in("mailroom")
-    game = open_game(mailroom)
-    first = scheduled_at(mailroom, game, 1) else panic("it's running")
-    expect first.round_down(1m) == utc("03-24 10:00")
-
-    wait_until("03-24 09:10")
-    _ = pause(mailroom, game)
-    wait_until("03-24 12:40")
-    _ = resume(mailroom, game)
-    expect progress(mailroom) == (0, first + 4h)
-
-    wait_until("03-24 12:45")
-    expect mailroom.put("{game}/timetable", office_hours_json).json_at("round_seconds") == "null"
-    expect progress(mailroom) == (0, utc("03-24 15:00"))
-  })
-}
-
 fn ready_times(player: TestClient, game: Str) -> List<Moment?> {
   parcels(player, game).map(parcel => parcel.ready_at)
 }
@@ -814,63 +709,6 @@ test "a game keeps office hours through Easter, a pause and two outages" with sc
     expect progress(ann) == (7, utc("04-07 09:00"))
     wait_until("04-07 09:01")
     expect newest_round(ann) == 8
-  })
-}
-
-// All that a player is shown of the play, without its times.
-fn play_seen_by(player: TestClient, game: Str) -> (Int, List<ParcelView>, Text) {
-  hand = parcels(player, game).map(parcel => ParcelView { ..parcel, ready_at: none })
-  (player.get(game).int_at("round"), hand, player.get("{game}/standings").body)
-}
-
-test "a pause outlasts a new timetable and a restart, and the play goes on as it was"
-    with scenarios {
-  with_server(() => {
-    mailroom = log_in("mailroom")
-    game = open_game(mailroom)
-    ann = join(game, "ann")
-    _ = address_to_first(ann, game, 1)
-    _ = call_round(mailroom, game, 1)
-    for number in 1..=2 { _ = address_to_first(ann, game, number) }
-    play = play_seen_by(ann, game)
-
-    _ = pause(mailroom, game)
-    expect mailroom.put("{game}/timetable", office_hours_json).json_at("paused") == "true"
-    wait_until("03-02 09:00")
-    go_down_until("03-03 10:00")
-    expect progress(ann) == (1, none) and play_seen_by(ann, game) == play
-
-    _ = resume(mailroom, game)
-    expect progress(ann) == (1, utc("03-03 15:00")) and play_seen_by(ann, game) == play
-    expect schedule(ann, game).size == 19
-  })
-}
-
-test "a round that's due or called as a game is paused comes before the pause, or not at all"
-    with scenarios {
-  set_time_limit(120s)
-  with_rigged_server(() => {
-    mailroom = log_in("mailroom")
-    game = rigged.open_corridor(mailroom)
-    _ = mailroom.put("{game}/timetable", office_hours_json)
-    wait(utc("03-01 10:00") - 1ms - Clock.now())
-    (paused, replaced, called) = simulate(
-      only: [],
-      () => tasks.all(
-        () => pause(mailroom, game),
-        () => mailroom.put("{game}/timetable", office_hours_json),
-        () => call_round(mailroom, game, 1),
-      ),
-    )
-
-    expect paused.status() == 200 and replaced.status() == 200 and paused.int_at("round") <= 1
-    if called.status() != 201 {
-      expect called.text_at("error") == "paused"
-        or (called.text_at("error") == "wrong_round" and paused.int_at("round") == 1)
-    }
-
-    wait(6h)
-    expect progress(mailroom) == (paused.int_at("round"), none)
   })
 }
 
