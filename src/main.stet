@@ -2,12 +2,14 @@
 // always hold, and README.md says what makes sure of each.
 
 import cores
+import net
 import settings
 import system
 import server/account
 import server/auth
 import server/config
 import server/http
+import server/marks
 import server/members
 import server/private_rows
 import server/saved_state
@@ -64,6 +66,8 @@ const store_options = saved_state.Options {
   members: members.Options { lifetime: 24h * 365 * 10, idle_timeout: 24h * 30 },
 }
 
+const http_config = http.Config { max_body: 65_536, staff_role: mailroom_role }
+
 fn add_routes(edit router: http.Router<Text>) {
   accounts.add_routes(edit router)
   hosting.add_routes(edit router)
@@ -81,22 +85,28 @@ fn main() {
   system.private_file_modes()  // so that this machine's other users can't read what it saves
   host = settings.host("HOST") else "127.0.0.1"
   port = settings.port("PORT") else 8080
-  http_config = http.Config { max_body: 65_536, staff_role: mailroom_role }
 
   // Check the settings first, since opening the data may upgrade it, and that can't be undone.
   http_config.validate(host)
-  with saved_state.Store = database.open(store_options) {
-    accounts.set_up_mailroom()
-    cores.each(config.core_count(port), _ => {
-      http.serve(
-        host,
-        port,
-        http_config,
-        sign_in,
-        http.coded_errors,
-        add_routes,
-        store: database.upkeep(),
-      )
-    })
-  }
+  with saved_state.Store = database.open(store_options) { serve(host, port, add_routes) }
+}
+
+// The routes are a parameter so that a test can run this same server with more of them.
+inline fn serve(
+  host: Host,
+  port: net.Port,
+  routes: scope readonly fn(edit http.Router<Text>) allowing marks.Routing,
+) {
+  accounts.set_up_mailroom()
+  cores.each(config.core_count(port), _ => {
+    http.serve(
+      host,
+      port,
+      http_config,
+      sign_in,
+      http.coded_errors,
+      routes,
+      store: database.upkeep(),
+    )
+  })
 }

@@ -22,18 +22,11 @@ fn rigged_main() -> u8 {
 
 fn serve_rigged() {
   with saved_state.Store = database.open(store_options) {
-    accounts.set_up_mailroom()
-    http.serve(
-      "127.0.0.1",
-      scenarios.port,
-      http.Config { staff_role: mailroom_role },
-      sign_in,
-      http.coded_errors,
-      router => {
-        add_routes(edit router)
-        rigged.add_routes(edit router)
-      },
-      store: database.upkeep(),
-    )
+    serve("127.0.0.1", scenarios.port, add_rigged_routes)
   }
+}
+
+fn add_rigged_routes(edit router: http.Router<Text>) {
+  add_routes(edit router)
+  rigged.add_routes(edit router)
 }
