@@ -6,7 +6,7 @@ import ../main { with_rigged_server, with_server }
 import ../rigged
 import ../sample { office_hours_json }
 import ../steps {
-  call_round, invite, is_conflict, join, log_in, open_game, pause, ranked_names, resume,
+  call_round, invite, is_conflict, join, log_in, open_game, path_of, pause, ranked_names, resume,
   send_sign_up, sign_up,
 }
 
@@ -76,6 +76,22 @@ test "entry closes halfway, and play stops after the last round" with scenarios 
     expect call_round(mailroom, game, 20).json_at("next_round_at") == "null"
     expect call_round(mailroom, game, 21).text_at("error") == "game_over"
     expect ann.delete("{game}/parcels/1/address").text_at("error") == "game_over"
+  })
+}
+
+test "entry closes after round 10 of 21, and someone who has joined is told that first"
+    with scenarios {
+  with_server(() => {
+    mailroom = log_in("mailroom")
+    game = path_of(mailroom.post("/games", `{"name":"Spring post","rounds":21}`))
+    for round in 1..=10 { _ = call_round(mailroom, game, round) }
+    expect takes_players(mailroom.get(game))
+    ann = join(game, "ann")
+
+    _ = call_round(mailroom, game, 11)
+    expect not takes_players(mailroom.get(game))
+    expect is_conflict(sign_up("bob").post("{game}/players", ""), "entry_closed")
+    expect is_conflict(ann.post("{game}/players", ""), "already_joined")
   })
 }
 

@@ -2,7 +2,7 @@
 import json
 import server/scenarios { Reply, TestClient, anonymous, stored_rows }
 import ../main { with_server }
-import ../steps { join, log_in, open_game, sign_up }
+import ../steps { is_conflict, join, log_in, open_game, path_of, sign_up }
 
 fn send_game_named(mailroom: TestClient, name: Str) -> Reply {
   mailroom.post("/games", json.object().put("name", name).finish())
@@ -41,6 +41,18 @@ test "a game's settings have to be in range" with scenarios {
   })
 }
 
+test "a game's name has up to 80 characters, however many bytes they take" with scenarios {
+  with_server(() => {
+    (mailroom, longest) = (log_in("mailroom"), "\u{e9}".repeat(80))
+    opened = send_game_named(mailroom, longest)
+    expect opened.status() == 201 and opened.text_at("name") == longest
+    expect mailroom.get("/games").text_at("games.0.name") == longest
+
+    refusal = send_game_named(mailroom, "a".repeat(81))
+    expect refusal.status() == 400 and refusal.text_at("field") == "name"
+  })
+}
+
 test "a new game's name can't have control characters" with scenarios {
   with_server(() => {
     mailroom = log_in("mailroom")
@@ -54,6 +66,24 @@ test "a new game's name can't have control characters" with scenarios {
       expect send_game_named(mailroom, name).status() == 201
       expect mailroom.get("/games").text_at("games.0.name") == name
     }
+  })
+}
+
+test "up to 100 games are listed, newest first, and removing one makes room" with scenarios {
+  set_time_limit(120s)
+  with_server(() => {
+    mailroom = log_in("mailroom")
+    names = List.filled_by(100, at => "g{at + 1}")
+    games = names.map(name => path_of(send_game_named(mailroom, name)))
+    listed = mailroom.get("/games")
+    expect List.filled_by(listed.int_at("games.size"), at => listed.text_at("games.{at}.name"))
+      == names.reversed()
+
+    refusal = send_game_named(mailroom, "g101")
+    expect is_conflict(refusal, "conflict")
+    expect refusal.text_at("message") == "There are too many games."
+    expect mailroom.delete(games[0]).status() == 204
+    expect send_game_named(mailroom, "g101").status() == 201
   })
 }
 

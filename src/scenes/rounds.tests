@@ -4,8 +4,8 @@ import server/scenarios { TestClient, stored_rows }
 import ../main { with_rigged_server, with_server }
 import ../rigged
 import ../steps {
-  address, address_to_first, call_round, holders, join, log_in, newest_round, open_game, parcels,
-  sign_up,
+  address, address_to_first, ask_way, call_round, holders, is_conflict, join, log_in, newest_round,
+  open_game, parcels, path_of, sign_up,
 }
 import ../views
 
@@ -107,6 +107,51 @@ test "a player's requests store nothing but their parcels, whatever idempotency 
     }
 
     expect stored_rows().size == rows
+  })
+}
+
+test "a round that's called twice under an idempotency key is made once" with scenarios {
+  with_server(() => {
+    mailroom = log_in("mailroom")
+    (game, retrying) = (open_game(mailroom), mailroom.with_header("idempotency-key", "round 1"))
+    (first, second) = (call_round(retrying, game, 1), call_round(retrying, game, 1))
+    expect first.status() == 201 and second.status() == 201 and first.body == second.body
+    expect newest_round(mailroom) == 1
+    expect is_conflict(call_round(mailroom, game, 1), "wrong_round")
+  })
+}
+
+test "after the last round, a parcel that never moved shows only its holder, and has no way"
+    with scenarios {
+  with_server(() => {
+    mailroom = log_in("mailroom")
+    game = path_of(mailroom.post("/games", `{"name":"Spring post","rounds":21}`))
+    for round in 1..=10 { _ = call_round(mailroom, game, round) }
+    ann = join(game, "ann")
+    (dealt, contacts) = (parcels(ann, game), ann.get("{game}/contacts").body)
+    for round in 11..=21 { _ = call_round(mailroom, game, round) }
+
+    hand = ann.get("{game}/parcels")
+    expect hand.int_at("parcels.size") == 3
+    for at, parcel in parcels(ann, game) {
+      expect parcel.status is :undelivered and parcel.acquaintances.is_empty()
+      for field in ["ready_in_round", "ready_at", "addressed_to", "shortest_chain"] {
+        expect hand.json_at("parcels.{at}.{field}") == "null"
+      }
+
+      expect parcel.holder == dealt[at].holder
+      expect parcel.route.map(stop => (stop.person, stop.round)) == [(parcel.holder, 10)]
+    }
+
+    expect ann.get("{game}/contacts").body == contacts
+    expect is_conflict(address(ann, game, 1, dealt[0].acquaintances[0].person.id), "game_over")
+
+    // A path whose person isn't a 64-bit integer isn't a request for a way at all.
+    for person in ["abc", "1.5", "9223372036854775808"] {
+      expect ann.get("{game}/parcels/1/way/{person}").status() == 404
+    }
+
+    expect is_conflict(ask_way(ann, game, 1, 9223372036854775807), "game_over")
   })
 }
 
