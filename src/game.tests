@@ -1,10 +1,10 @@
-import ./sample { office_hours, read_timetable, utc }
+import ./sample { hourly, office_hours, read_timetable, sample_game, utc }
 
 const start = Moment.epoch()
 
 // Returns when the next round is due, if an hourly game's first is made at this time.
 fn due_after_round_at(time: Duration) -> Duration {
-  var game = Game("Spring post", 3, 20, :interval(3600), start)
+  var game = sample_game(hourly, start)
   game.count_round(start + time)
   game.next_round_at - start
 }
@@ -23,9 +23,7 @@ test "rounds that were missed are put off" {
   expect due_after_round_at(100_000h + 10m) == 100_001h
 }
 
-fn office_game(opened: Moment) -> Game {
-  Game("Spring post", 3, 20, :timetable(office_hours()), opened)
-}
+fn office_game(opened: Moment) -> Game { sample_game(:timetable(office_hours()), opened) }
 
 test "a timetable leaves at least 30 minutes after the opening, and after a round" {
   expect office_game(utc("03-24 09:30")).next_round_at == utc("03-24 10:00")
@@ -46,7 +44,7 @@ test "a timetable leaves at least 30 minutes after the opening, and after a roun
 // Returns the next round's time, if one is made this late just before London's clocks go forward.
 fn due_after_clock_change(time: Str, late: Duration) -> Moment {
   nights = `{"zone":"Europe/London","days":["sun"],"times":["TIME","02:00"]}`.replace("TIME", time)
-  var game = Game("Night post", 3, 20, :timetable(read_timetable(nights)), utc("03-27 12:00"))
+  var game = sample_game(:timetable(read_timetable(nights)), utc("03-27 12:00"))
   game.count_round(game.next_round_at + late)
   game.next_round_at
 }
@@ -71,8 +69,8 @@ test "a round isn't due at a saved time that's no longer a mail time" {
 // Returns when a round that was due at 10:00 is due, once the game is given these times.
 fn due_after_new_times(times: Str, now: Str) -> Moment {
   timetable = read_timetable(`{"zone":"UTC","days":["wed"],"times":_}`.replace("_", times))
-  pace: Pace = each(Pace.interval(3600), Pace.timetable(office_hours()))
-  var game = Game("Spring post", 3, 20, pace, utc("03-24 09:00"))
+  pace: Pace = each(hourly, Pace.timetable(office_hours()))
+  var game = sample_game(pace, utc("03-24 09:00"))
   game.set_timetable(timetable, utc("03-24 {now}"))
   game.next_round_at
 }
@@ -95,7 +93,7 @@ test "otherwise it moves the round to its first mail time that's 30 minutes away
 
 // Returns when the next round is due, if an hourly game is resumed at this time.
 fn due_after_resuming_at(time: Duration) -> Duration {
-  var game = Game { ..Game("Spring post", 3, 20, :interval(3600), start), is_paused: true }
+  var game = Game { ..sample_game(hourly, start), is_paused: true }
   game.resume(start + time)
   game.next_round_at - start
 }

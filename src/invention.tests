@@ -2,9 +2,8 @@ import graph
 import ./bot
 import ./deal { Deal, deal_hand }
 import ./firm { ties }
-import ./game { Game }
 import ./parcel { Parcel }
-import ./sample { invented_firm }
+import ./sample { invented_firm, sample_game }
 import ./traffic { Traffic }
 import ./views { view_parcel }
 
@@ -59,7 +58,7 @@ test "the seed decides the firm" {
 // Has the bot play a parcel in a game of the usual length, and returns the round in which it
 // arrives.
 fn play_by_hints(firm: Firm, deal: Deal) -> Int? {
-  game = Game("Spring post", 3, 60, :interval(60), Moment.epoch())
+  game = sample_game(rounds: 60)
   var parcel = Parcel(deal, 0)
   for round in 1..=game.last_round {
     parcel.address(firm, bot.choose(view_parcel(game, firm, Traffic {}, 1, parcel)))

@@ -1,4 +1,4 @@
-import ./sample { corridor, corridor_parcel }
+import ./sample { corridor, corridor_parcel, hand_on, parcel_through }
 
 test "a parcel can only be addressed to someone whom its holder knows" {
   var parcel = corridor_parcel(3)
@@ -18,10 +18,7 @@ test "a parcel stays put unless it's addressed" {
 }
 
 test "a parcel makes one handoff in a round" {
-  var parcel = corridor_parcel(3)
-  parcel.address(corridor(5), 1)
-  expect parcel.carry(corridor(5), Traffic {}, 1)
-
+  var parcel = parcel_through([1])
   parcel.address(corridor(5), 2)
   expect not parcel.carry(corridor(5), Traffic {}, 1)
   expect parcel.carry(corridor(5), Traffic {}, 2)
@@ -30,8 +27,7 @@ test "a parcel makes one handoff in a round" {
 test "a busy holder sits on a parcel, unless they're its first" {
   var firm = corridor(5), parcel = corridor_parcel(3)
   for edit person in firm.people { person.busyness = 2 }
-  parcel.address(firm, 1)
-  expect parcel.carry(firm, Traffic {}, 1)
+  hand_on(edit parcel, to: 1, round: 1, firm: firm)
 
   parcel.address(firm, 2)
   expect not parcel.carry(firm, Traffic {}, 2) and not parcel.carry(firm, Traffic {}, 3)
@@ -40,10 +36,9 @@ test "a busy holder sits on a parcel, unless they're its first" {
 
 test "delivery reveals the chain, and ends the journey" {
   var parcel = corridor_parcel(3)
-  for round, to in [1, 0, 1, 2, 3] {
+  for at, to in [1, 0, 1, 2, 3] {
     expect parcel.revealed_chain() is none
-    parcel.address(corridor(5), to)
-    expect parcel.carry(corridor(5), Traffic {}, round + 1)
+    hand_on(edit parcel, to, round: at + 1)
   }
 
   expect parcel.revealed_chain() == some([0, 1, 2, 3]) and parcel.handoffs() == 5

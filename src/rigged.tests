@@ -11,7 +11,7 @@ import ./description { Description }
 import ./firm { PersonId }
 import ./game { Game }
 import ./parcel { Parcel }
-import ./sample { small_firm }
+import ./sample { hourly, sample_game, small_firm }
 import ./state { database, Player }
 import ./traffic { Traffic }
 
@@ -57,11 +57,7 @@ fn save_firm(caller: Staff<Text>, request: Request, plan: Plan) -> Response {
     var firm = small_firm(plan.floors.size, plan.links)
     for id, floor in plan.floors { firm.people[id].floor = floor }
     for id in plan.busy { firm.people[id].busyness = 2 }
-    state.games.insert("rigged", Game {
-      ..Game("Rigged", 2, 20, :interval(3600), tx.now),
-      chain_lengths: [3],
-    })
-
+    state.games.insert("rigged", Game { ..sample_game(hourly, tx.now), chain_lengths: [3] })
     state.firms.insert("rigged", Frozen.of(firm))
     state.traffic.insert("rigged", Traffic {})
     http.empty(204)

@@ -2,8 +2,7 @@
 // that every handoff counts toward overuse, and the standings' totals and order.
 import random { Rng }
 import server/saved_state
-import ./game { Game }
-import ./sample { corridor, corridor_parcel }
+import ./sample { corridor, corridor_parcel, sample_game }
 import ./standings { Standing, standings }
 import ./state { Player }
 
@@ -60,7 +59,7 @@ fn stored_parcel(state: State, model: ModelParcel) -> Parcel {
 test "holders, holds and standings match a slow model in every round" (seed: Int) {
   var rng = random.new(seed), firm = corridor(4), state = State {}, all = List<ModelParcel>()
   for edit person in firm.people { person.busyness = rng.below(3) }
-  state.games.insert("g", Game("Spring post", 2, 30, :interval(60), Moment.epoch()))
+  state.games.insert("g", sample_game(rounds: 30))
   state.firms.insert("g", Frozen.of(firm))
   state.traffic.insert("g", Traffic {})
   for player in players {

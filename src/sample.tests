@@ -1,13 +1,15 @@
-// Firms, parcels and timetables for tests.
+// Firms, parcels, games and timetables for tests.
 import json
 import random
 import time
 import ./deal { Deal }
 import ./description { Description }
 import ./firm { Firm, Person, PersonId }
+import ./game { Game, Pace, Round, RoundCount }
 import ./invention
 import ./parcel { Parcel }
 import ./timetable { NewTimetable, Timetable }
+import ./traffic { Traffic }
 
 pub fn invented_firm(seed: Int) -> Firm {
   var rng = random.new(seed)
@@ -40,7 +42,7 @@ pub fn corridor(size: Size) -> Firm {
 }
 
 // A parcel that starts with the first person in a corridor, and is for the one `length` along.
-pub fn corridor_parcel(length: Size) -> Parcel {
+pub fn corridor_parcel(length: Size, dealt_in: Round = 0) -> Parcel {
   description = Description {
     role: "clerk",
     department: "Legal",
@@ -48,7 +50,32 @@ pub fn corridor_parcel(length: Size) -> Parcel {
     clue: :club("chess"),
   }
 
-  Parcel(Deal { chain: List.filled_by(length + 1, id => id), description }, 0)
+  Parcel(Deal { chain: List.filled_by(length + 1, id => id), description }, dealt_in)
+}
+
+// Addresses the parcel to this person, and expects this round to carry it there.
+pub fn hand_on(edit parcel: Parcel, to: PersonId, round: Round, firm: Firm = corridor(6)) {
+  parcel.address(firm, to)
+  expect parcel.carry(firm, Traffic {}, round)
+}
+
+// A parcel for person 3 in a corridor, which has been handed to one of these people in each round.
+pub fn parcel_through(people: [PersonId]) -> Parcel {
+  var parcel = corridor_parcel(3)
+  for at, to in people { hand_on(edit parcel, to, round: at + 1) }
+  parcel
+}
+
+pub const every_minute = Pace.interval(60)
+pub const hourly = Pace.interval(3600)
+
+// A game that has just been opened. Its players get two parcels, of 3 and 4 handoffs.
+pub fn sample_game(
+  pace: Pace = every_minute,
+  opened: Moment = Moment.epoch(),
+  rounds: RoundCount = 20,
+) -> Game {
+  Game("Spring post", parcels: 2, rounds: rounds, pace: pace, now: opened)
 }
 
 // A time in 2027, such as "03-24 09:40".

@@ -1,6 +1,4 @@
-import ./deal { Deal }
-import ./sample { corridor, corridor_parcel }
-import ./traffic { Traffic }
+import ./sample { corridor_parcel, hand_on }
 
 test "deliveries count first, then rounds, and then handoffs" {
   rows = ranked([
@@ -18,12 +16,10 @@ test "deliveries count first, then rounds, and then handoffs" {
 }
 
 test "a parcel only scores once it's delivered, and from the round in which it was dealt" {
-  deal = Deal { chain: [0, 1, 2, 3], description: corridor_parcel(3).description() }
-  var parcel = Parcel(deal, 7), score = Score { name: "ann" }
+  var parcel = corridor_parcel(3, dealt_in: 7), score = Score { name: "ann" }
   for to in 1..=3 {
     score.add(parcel)
-    parcel.address(corridor(4), to)
-    expect parcel.carry(corridor(4), Traffic {}, 7 + 2 * to)
+    hand_on(edit parcel, to, round: 7 + 2 * to)
   }
 
   score.add(parcel)

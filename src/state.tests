@@ -3,7 +3,7 @@
 import sha256
 import ./deal { Deal }
 import ./firm { PersonId }
-import ./sample { corridor, corridor_parcel, office_hours, small_firm, utc }
+import ./sample { corridor, corridor_parcel, hand_on, office_hours, sample_game, small_firm, utc }
 
 // Returns the rule that this user would break by making this edit.
 fn broken_rule(before: State, user_id: Str, make_edit: fn(edit State)) -> Text? {
@@ -20,9 +20,7 @@ fn broken_rule_at(now: Moment, before: State, user_id: Str, make_edit: fn(edit S
 
 const first_round_at = Moment.epoch() + 60s
 
-fn add_game(edit state: State, id: Str) {
-  state.games.insert(id, Game("Spring post", 2, 20, :interval(60), Moment.epoch()))
-}
+fn add_game(edit state: State, id: Str) { state.games.insert(id, sample_game()) }
 
 fn invite(edit state: State, name: Str, code: Str) {
   state.invitations.put(name, Invitation { code_hash: sha256.sha256(code) })
@@ -172,7 +170,7 @@ const dealing_rule = "a parcel starts with a shortest chain, and one person who 
 fn rule_broken_by_dealing(parcel: Parcel, firm: Firm, round: Int = 0) -> Text? {
   var before = State {}
   add_game(edit before, "g")
-  _ = before.games.update("g", game => { game.round = round })
+  set_round(edit before, round)
   before.firms.insert("g", Frozen.of(firm))
   broken_rule(before, "bo", state => put_parcel(edit state, "bo", parcel))
 }
@@ -197,9 +195,9 @@ test "a real chain isn't enough where there's a shorter one" {
 }
 
 test "a parcel starts in the round that its game has reached" {
-  deal = Deal { chain: [0, 1, 2, 3], description: corridor_parcel(3).description() }
-  expect rule_broken_by_dealing(Parcel(deal, 7), corridor(6), round: 7) is none
-  expect rule_broken_by_dealing(Parcel(deal, each(0, 6, 8)), corridor(6), round: 7) == dealing_rule
+  expect rule_broken_by_dealing(corridor_parcel(3, dealt_in: 7), corridor(6), round: 7) is none
+  expect rule_broken_by_dealing(corridor_parcel(3, dealt_in: each(0, 6, 8)), corridor(6), round: 7)
+    == dealing_rule
 }
 
 test "a parcel is only addressed to an acquaintance" {
@@ -228,13 +226,12 @@ test "only its player readdresses or removes a parcel" {
 fn rule_broken_by_moving(through: [Size], round: Int) -> Text? {
   var parcel = corridor_parcel(3)
   for at, to in through {
-    parcel.address(small_firm(6, [(parcel.holder(), to)]), to)
-    expect parcel.carry(corridor(6), Traffic {}, at + 1)
+    hand_on(edit parcel, to, round: at + 1, firm: small_firm(6, [(parcel.holder(), to)]))
   }
 
   broken_rule_at(first_round_at, game_under_way(), "", state => {
     put_parcel(edit state, "ann", parcel)
-    _ = state.games.update("g", game => { game.round = round })
+    set_round(edit state, round)
   })
 }
 
@@ -250,11 +247,10 @@ test "a parcel's recipient and chain never change" {
   expect broken_rule(game_under_way(), "ann", state => put_parcel(edit state, "ann", swapped))
     == steering_rule
 
-  swapped.address(corridor(6), 1)
-  expect swapped.carry(corridor(6), Traffic {}, 1)
+  hand_on(edit swapped, to: 1, round: 1)
   expect broken_rule(game_under_way(), "", state => {
     put_parcel(edit state, "ann", swapped)
-    _ = state.games.update("g", game => { game.round = 1 })
+    set_round(edit state, 1)
   }) == steering_rule
 }
 
@@ -294,10 +290,7 @@ test "only the mailroom changes a game before its next round is due" {
 test "only the mailroom makes a round outside a timetable's mail times" {
   rule = "only the mailroom makes a round outside a timetable's mail times"
   var before = State {}
-  before.games.insert(
-    "g",
-    Game("Spring post", 2, 20, :timetable(office_hours()), utc("03-24 09:00")),
-  )
+  before.games.insert("g", sample_game(:timetable(office_hours()), utc("03-24 09:00")))
   (in_time, late) = (utc("03-24 10:10"), utc("03-24 10:10") + 1ms)
   expect broken_rule_at(in_time, before, "", state => set_round(edit state, 1)) is none
   expect broken_rule_at(late, before, "", state => set_round(edit state, 1)) == rule

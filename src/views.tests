@@ -1,19 +1,7 @@
-import ./sample { corridor, corridor_parcel, small_firm }
+import ./sample { corridor, corridor_parcel, hand_on, parcel_through, sample_game, small_firm }
 
-// A parcel for person 3 in a corridor, which has been handed to each of these people in turn.
-fn parcel_through(people: [PersonId]) -> Parcel {
-  var parcel = corridor_parcel(3)
-  for at, to in people {
-    parcel.address(corridor(6), to)
-    expect parcel.carry(corridor(6), Traffic {}, at + 1)
-  }
-
-  parcel
-}
-
-fn view_at(round: Int, parcel: Parcel) -> ParcelView {
-  game = Game { ..Game("Spring post", 2, 20, :interval(60), Moment.epoch()), round }
-  view_parcel(game, corridor(6), Traffic {}, 1, parcel)
+fn view_at(round: Int, parcel: Parcel, firm: Firm = corridor(6)) -> ParcelView {
+  view_parcel(Game { ..sample_game(), round }, firm, Traffic {}, 1, parcel)
 }
 
 test "a traveling parcel shows its holder's acquaintances, and nobody beyond" {
@@ -42,11 +30,8 @@ test "a parcel that never arrives keeps its secret" {
 fn time_until_ready(arrived: Int, round: Int) -> Duration? {
   var firm = corridor(6), parcel = corridor_parcel(3)
   firm.people[1].busyness = 2
-  parcel.address(firm, 1)
-  expect parcel.carry(firm, Traffic {}, arrived)
-
-  game = Game { ..Game("Spring post", 2, 20, :interval(60), Moment.epoch()), round }
-  view_parcel(game, firm, Traffic {}, 1, parcel).ready_at.map(at => at - Moment.epoch())
+  hand_on(edit parcel, 1, arrived, firm)
+  view_at(round, parcel, firm).ready_at.map(at => at - Moment.epoch())
 }
 
 test "a parcel is ready at the first round to come in which it could move" {
