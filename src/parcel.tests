@@ -45,7 +45,7 @@ test "delivery reveals the chain, and ends the journey" {
   expect parcel.address(corridor(5), 4) fails :already_delivered
 }
 
-// Only this module could make the next two parcels, so state.tests can't try the rules on them.
+// Only this module could make the next two parcels, so state_rules.tests can't try them.
 test "the store's check refuses a handoff while the holder is sitting on the parcel" {
   sitting = Stop { person: 1, arrived: 1, hold: 2 }
   before = Parcel { ..corridor_parcel(3), route: [sitting], next: 2 }

@@ -20,7 +20,43 @@ fn broken_rule_at(now: Moment, before: State, user_id: Str, make_edit: fn(edit S
 
 const first_round_at = Moment.epoch() + 60s
 
+const dealing_rule = "a parcel starts with a shortest chain, and one person who fits"
+
 fn add_game(edit state: State, id: Str) { state.games.insert(id, sample_game()) }
+
+fn set_round(edit state: State, round: Int) {
+  _ = state.games.update("g", game => { game.round = round })
+}
+
+// Adds a player, with a parcel for each of these lengths.
+fn add_player(edit state: State, member: Str, lengths: [Size] = [3, 4]) {
+  state.players.insert(("g", member), Player { name: member })
+  for at, length in lengths {
+    state.parcels.insert(("g", member, at + 1), Private(member, corridor_parcel(length)))
+  }
+}
+
+fn put_parcel(edit state: State, player: Str, parcel: Parcel) {
+  state.parcels.put(("g", player, 1), Private(player, parcel))
+}
+
+// A game in a corridor of six people, with chains of 3 and 4 handoffs.
+fn new_game() -> State {
+  var state = State {}
+  add_game(edit state, "g")
+  state.firms.insert("g", Frozen.of(corridor(6)))
+  state
+}
+
+// The new game, in which Ann's parcel is with person 0 and addressed to 1.
+fn game_under_way() -> State {
+  var state = new_game(), parcel = corridor_parcel(3)
+  parcel.address(corridor(6), 1)
+  put_parcel(edit state, "ann", parcel)
+  state
+}
+
+// ## Invitations
 
 fn invite(edit state: State, name: Str, code: Str) {
   state.invitations.put(name, Invitation { code_hash: sha256.sha256(code) })
@@ -35,51 +71,15 @@ test "only the mailroom invites" {
     == "only the mailroom invites"
 }
 
-test "only the mailroom opens or removes a game" {
-  rule = "only the mailroom opens or removes a game"
-  var before = State {}
-  add_game(edit before, "g")
-  expect broken_rule(before, "mailroom", state => add_game(edit state, "h")) is none
-  expect broken_rule(before, "ann", state => add_game(edit state, "h")) == rule
-  expect broken_rule(before, "ann", state => state.games.remove("g")) == rule
-}
+// ## Players
 
-test "there are at most 100 games" {
-  var before = State {}
-  for i in 0..99 { add_game(edit before, "{i}") }
-  expect broken_rule(before, "mailroom", state => add_game(edit state, "g")) is none
+test "a game has at most 500 players" {
+  var before = new_game()
+  for i in 0..499 { add_player(edit before, "{i}") }
+  expect broken_rule(before, "ann", state => add_player(edit state, "ann")) is none
 
-  add_game(edit before, "g")
-  expect broken_rule(before, "mailroom", state => add_game(edit state, "h"))
-    == "There are too many games."
-}
-
-test "no game is given a name with a control character, but one may keep it" {
-  rule = "no game is given a name with a control character"
-  var plain = State {}, older = State {}
-  add_game(edit plain, "g")
-  game = Game { ..plain.games.get("g") else panic("it was added"), name: "a\nb" }
-  older.games.insert("g", game)
-
-  id = each("g", "h")
-  expect broken_rule(plain, "mailroom", state => state.games.put(id, game)) == rule
-  expect broken_rule(older, "mailroom", state => set_round(edit state, 1)) is none
-}
-
-// Adds a player, with a parcel for each of these lengths.
-fn add_player(edit state: State, member: Str, lengths: [Size] = [3, 4]) {
-  state.players.insert(("g", member), Player { name: member })
-  for at, length in lengths {
-    state.parcels.insert(("g", member, at + 1), Private(member, corridor_parcel(length)))
-  }
-}
-
-// A game in a corridor of six people, with chains of 3 and 4 handoffs.
-fn new_game() -> State {
-  var state = State {}
-  add_game(edit state, "g")
-  state.firms.insert("g", Frozen.of(corridor(6)))
-  state
+  add_player(edit before, "ann")
+  expect broken_rule(before, "bo", state => add_player(edit state, "bo")) == "This game is full."
 }
 
 test "a new player gets a parcel of each length" {
@@ -121,50 +121,13 @@ test "a parcel is only removed with its player" {
   }) is none
 }
 
-test "a game has at most 500 players" {
-  var before = new_game()
-  for i in 0..499 { add_player(edit before, "{i}") }
-  expect broken_rule(before, "ann", state => add_player(edit state, "ann")) is none
-
-  add_player(edit before, "ann")
-  expect broken_rule(before, "bo", state => add_player(edit state, "bo")) == "This game is full."
-}
-
-// That game, in which Ann's parcel is with person 0 and addressed to 1.
-fn game_under_way() -> State {
-  var state = new_game(), parcel = corridor_parcel(3)
-  parcel.address(corridor(6), 1)
-  put_parcel(edit state, "ann", parcel)
-  state
-}
-
-fn put_parcel(edit state: State, player: Str, parcel: Parcel) {
-  state.parcels.put(("g", player, 1), Private(player, parcel))
-}
-
-test "a game's chain lengths never change" {
-  rule = broken_rule(game_under_way(), "mailroom", state => {
-    _ = state.games.update("g", game => { game.chain_lengths[0] = 5 })
-  })
-
-  expect rule == "a game's chain lengths never change"
-}
-
-test "a game's firm never changes" {
-  expect broken_rule(
-    game_under_way(),
-    "mailroom",
-    state => state.firms.put("g", Frozen.of(corridor(7))),
-  ) == "a game's firm never changes"
-}
+// ## Parcels
 
 test "a parcel belongs to the player it's stored under" {
   stored = Private("bo", corridor_parcel(3))
   expect broken_rule(game_under_way(), "ann", state => state.parcels.put(("g", "ann", 1), stored))
     == "a parcel belongs to the player it's stored under"
 }
-
-const dealing_rule = "a parcel starts with a shortest chain, and one person who fits"
 
 // Returns the rule that Bo would break by taking this parcel, in this round of a game in this firm.
 fn rule_broken_by_dealing(parcel: Parcel, firm: Firm, round: Int = 0) -> Text? {
@@ -254,9 +217,56 @@ test "a parcel's recipient and chain never change" {
   }) == steering_rule
 }
 
-fn set_round(edit state: State, round: Int) {
-  _ = state.games.update("g", game => { game.round = round })
+// ## Games
+
+test "only the mailroom opens or removes a game" {
+  rule = "only the mailroom opens or removes a game"
+  var before = State {}
+  add_game(edit before, "g")
+  expect broken_rule(before, "mailroom", state => add_game(edit state, "h")) is none
+  expect broken_rule(before, "ann", state => add_game(edit state, "h")) == rule
+  expect broken_rule(before, "ann", state => state.games.remove("g")) == rule
 }
+
+test "there are at most 100 games" {
+  var before = State {}
+  for i in 0..99 { add_game(edit before, "{i}") }
+  expect broken_rule(before, "mailroom", state => add_game(edit state, "g")) is none
+
+  add_game(edit before, "g")
+  expect broken_rule(before, "mailroom", state => add_game(edit state, "h"))
+    == "There are too many games."
+}
+
+test "no game is given a name with a control character, but one may keep it" {
+  rule = "no game is given a name with a control character"
+  var plain = State {}, older = State {}
+  add_game(edit plain, "g")
+  game = Game { ..plain.games.get("g") else panic("it was added"), name: "a\nb" }
+  older.games.insert("g", game)
+
+  id = each("g", "h")
+  expect broken_rule(plain, "mailroom", state => state.games.put(id, game)) == rule
+  expect broken_rule(older, "mailroom", state => set_round(edit state, 1)) is none
+}
+
+test "a game's chain lengths never change" {
+  rule = broken_rule(game_under_way(), "mailroom", state => {
+    _ = state.games.update("g", game => { game.chain_lengths[0] = 5 })
+  })
+
+  expect rule == "a game's chain lengths never change"
+}
+
+test "a game's firm never changes" {
+  expect broken_rule(
+    game_under_way(),
+    "mailroom",
+    state => state.firms.put("g", Frozen.of(corridor(7))),
+  ) == "a game's firm never changes"
+}
+
+// ## Rounds and their timing
 
 test "a game's rounds are made one at a time, in order" {
   var before = new_game()
