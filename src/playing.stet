@@ -7,6 +7,7 @@ import server/private_rows { Private }
 import server/verbs { Verbs }
 import ./access { Viewer }
 import ./chains { is_chain }
+import ./contacts { Contact, contacts, has_held, holders_who_know, uncovered }
 import ./deal { Deal, deal_hand }
 import ./firm { Firm, PersonId }
 import ./game { Game, Round }
@@ -15,9 +16,7 @@ import ./parcel { Parcel, Refusal }
 import ./standings { Standing, standings }
 import ./state { database, mailroom_role, Parcels, Player, State }
 import ./traffic { Traffic }
-import ./views {
-  Card, Contact, ParcelView, card, contacts, has_held, holders_who_know, uncovered, view_parcel,
-}
+import ./views { Card, ParcelView, card, view_parcel }
 import ./ways { are_linked, find_way, is_as_good }
 
 pub fn add_routes(edit router: http.Router<Text>) {

@@ -1,12 +1,13 @@
 // Proves that what a player is sent doesn't depend on the game's secrets. Nothing calls this code.
 // Each proof takes two worlds that differ in any way that the player hasn't uncovered.
 import error
+import ./contacts { contacts, has_held, holders_who_know, uncovered }
 import ./firm { Firm, PersonId }
 import ./game { Game }
 import ./parcel { Parcel }
 import ./playing { steer, trace_way }
 import ./traffic { Traffic }
-import ./views { Card, ParcelView, contacts, has_held, holders_who_know, uncovered, view_parcel }
+import ./views { Card, ParcelView, view_parcel }
 
 pub data World { firm: Firm, traffic: Traffic, parcel: Parcel }
 

@@ -1,4 +1,4 @@
-import ./sample { corridor, corridor_parcel, hand_on, parcel_through, sample_game, small_firm }
+import ./sample { corridor, corridor_parcel, hand_on, parcel_through, sample_game }
 
 fn view_at(round: Int, parcel: Parcel, firm: Firm = corridor(6)) -> ParcelView {
   view_parcel(Game { ..sample_game(), round }, firm, Traffic {}, 1, parcel)
@@ -45,21 +45,4 @@ test "a parcel has no time if it has arrived, or if the game ends first" {
   expect view_at(5, parcel_through([1, 2, 3])).ready_at is none
   expect time_until_ready(arrived: 18, round: each(18, 19)) is none
   expect time_until_ready(arrived: 1, round: 20) is none
-}
-
-test "contacts are kept after a parcel has moved on" {
-  found = contacts(corridor(6), [corridor_parcel(3), parcel_through([1, 2, 1, 0])])
-  expect found.map(contact => (contact.person.id, contact.known_by))
-    == [(0, [1]), (1, [0, 2]), (2, [1]), (3, [2])]
-}
-
-test "a new parcel uncovers only its holder and their acquaintances" {
-  expect contacts(corridor(6), [corridor_parcel(3)]).map(contact => contact.person.id) == [0, 1]
-}
-
-test "a contact's `known_by` doesn't show the order in which that contact met people" {
-  firm = small_firm(6, [(2, 1), (2, 3), (0, 1)])
-  found = contacts(firm, [parcel_through([1, 2])])
-  expect found.map(contact => (contact.person.id, contact.known_by))
-    == [(0, [1]), (1, [0, 2]), (2, [1]), (3, [2])]
 }

@@ -1,7 +1,8 @@
 // Finds the way between two of a player's contacts. It's given only those contacts, and never the
 // firm, since a way through the whole firm would show strangers and give away a parcel's chain.
+import ./contacts { Contact }
 import ./firm { PersonId }
-import ./views { Card, Contact }
+import ./views { Card }
 
 // The contacts show that one of these two knows the other.
 pub spec fn are_linked(contacts: [Contact], a: PersonId, b: PersonId) -> Bool {

@@ -1,9 +1,9 @@
 import random
+import ./contacts { contacts }
 import ./deal { Deal }
 import ./firm { Firm }
 import ./parcel { Parcel }
 import ./sample { corridor, corridor_parcel, small_firm }
-import ./views { contacts }
 
 // The contacts of a player whose parcels have been held by these people.
 fn contacts_around(firm: Firm, holders: [PersonId]) -> List<Contact> {
