@@ -33,6 +33,13 @@ pub fn Firm.are_acquainted(self, a: PersonId, b: PersonId) -> Bool {
   a < @people.size and @people[a].knows.has(b)
 }
 
+// Everyone is known by those whom they know.
+pub spec fn are_mutual(people: [Person]) -> Bool {
+  every id in 0..people.size {
+    every other in people[id].knows { other < people.size and people[other].knows.has(id) }
+  }
+}
+
 pub type Tie = team | department | floor | club | former_job
 
 // What two people have in common.

@@ -7,6 +7,7 @@ import server/http { Created, Reply, Request, Response, SignedIn, Staff }
 import server/verbs { Verbs }
 import ./game { Game, NewName, Pace, ParcelCount, RoundCount, RoundSeconds, ScheduledRound }
 import ./invention { invent_firm }
+import ./refusals { game_over }
 import ./rounds { make_round }
 import ./state { database, State }
 import ./timetable { NewTimetable, Timetable }
@@ -121,7 +122,7 @@ fn remove_game(caller: Staff<Text>, request: Request, game_id: Str) -> Response 
 
 fn unfinished_game(state: State, game_id: Str) -> Game {
   game = error.found(state.games.get(game_id))
-  if game.is_over() { fail error.conflict("this game is over", code: "game_over") }
+  if game.is_over() { fail game_over() }
   game
 }
 

@@ -6,7 +6,7 @@
 // - A team's lead knows a lead of their department on the floors above and below, and a club's
 //   secretary knows a dozen of its members. Both are slow to pass things on.
 import random { Rng }
-import ./firm { Busyness, Firm, Person, PersonId }
+import ./firm { Busyness, Firm, Person, PersonId, are_mutual }
 import ./words
 
 const floor_count = 50
@@ -19,12 +19,6 @@ const known_to_secretary = 12
 const wing_size = team_size * teams_per_wing
 const floor_size = wing_size * wings_per_floor
 pub const headcount = floor_size * floor_count
-
-pub spec fn are_mutual(people: [Person]) -> Bool {
-  every id in 0..people.size {
-    every other in people[id].knows { other < people.size and people[other].knows.has(id) }
-  }
-}
 
 pub fn invent_firm(edit rng: Rng) -> Firm {
   // So a parcel can always go back the way it came, and no wrong turn makes it undeliverable.

@@ -5,7 +5,8 @@ import ./contacts { contacts, has_held, holders_who_know, uncovered }
 import ./firm { Firm, PersonId }
 import ./game { Game }
 import ./parcel { Parcel }
-import ./playing { steer, trace_way }
+import ./steering { steer }
+import ./tracing { trace_way }
 import ./traffic { Traffic }
 import ./views { Card, ParcelView, view_parcel }
 
