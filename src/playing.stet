@@ -7,12 +7,10 @@ import server/private_rows { Private }
 import server/verbs { Verbs }
 import ./access { Viewer }
 import ./contacts { Contact, contacts }
-import ./deal { Deal, deal_hand }
+import ./deal { deal_hand }
 import ./firm { PersonId }
-import ./game { Round }
-import ./parcel { Parcel }
 import ./standings { Standing, standings }
-import ./state { database, mailroom_role, Parcels, Player, State }
+import ./state { add_parcels, database, mailroom_role, Player, State }
 import ./steering { steer }
 import ./tracing { trace_way }
 import ./views { Card, ParcelView, view_parcel }
@@ -63,38 +61,6 @@ fn join(caller: SignedIn<Text>, request: Request, game_id: Str) -> Response {
     add_parcels(edit state.parcels, game_id, tx.user_id, hand, game.round)
     Created(view_hand(state, access.writer_for(tx), game_id)).respond()
   })
-}
-
-fn add_parcels(edit parcels: Parcels, game_id: Str, player: Str, hand: [Deal], round: Round) {
-  claim only_adds(old parcels, parcels, game_id, player, hand, round)
-  claim every number in 1..=hand.size { parcels.row((game_id, player, number)) is not none }
-
-  for at, deal in hand {
-    invariant only_adds(old parcels, parcels, game_id, player, hand, round)
-
-    parcels.insert((game_id, player, at + 1), Private(player, Parcel(deal, round)))
-  }
-}
-
-// The only rows that differ are new ones, and each is the parcel that this hand has for its number.
-spec fn only_adds(
-  before: Parcels,
-  after: Parcels,
-  game_id: Str,
-  player: Str,
-  hand: [Deal],
-  round: Round,
-) -> Bool {
-  every key: (Text, Text, Int) {
-    identical(after.row(key), before.row(key))
-      or (before.row(key) is none
-        and key.0 == game_id
-        and key.1 == player
-        and 1 <= key.2 <= hand.size
-        and after.row(key) is some(stored)
-        and stored.read(private_rows.read_as(player)) is some(dealt)
-        and dealt == Parcel(hand[key.2 - 1], round))
-  }
 }
 
 fn list_parcels(caller: SignedIn<Text>, request: Request, game_id: Str) -> Hand {

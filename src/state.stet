@@ -4,8 +4,9 @@ part state_rules
 import server/private_rows { Private }
 import server/saved_state { Tx }
 import server/store
+import ./deal { Deal }
 import ./firm { Firm }
-import ./game { Game, has_control_character }
+import ./game { Game, Round, has_control_character }
 import ./parcel { Parcel }
 import ./traffic { Traffic }
 
@@ -64,6 +65,39 @@ pub fn State.traffic_in(self, game_id: Str) -> Traffic {
 
 pub fn State.has_free_seat(self, game_id: Str) -> Bool {
   @players.count_under(game_id) < max_players
+}
+
+// Saves a new player's hand. Its claims are what the proofs of the rules need to know of that.
+pub fn add_parcels(edit parcels: Parcels, game_id: Str, player: Str, hand: [Deal], round: Round) {
+  claim only_adds(old parcels, parcels, game_id, player, hand, round)
+  claim every number in 1..=hand.size { parcels.row((game_id, player, number)) is not none }
+
+  for at, deal in hand {
+    invariant only_adds(old parcels, parcels, game_id, player, hand, round)
+
+    parcels.insert((game_id, player, at + 1), Private(player, Parcel(deal, round)))
+  }
+}
+
+// The only rows that differ are new ones, and each is the parcel that this hand has for its number.
+spec fn only_adds(
+  before: Parcels,
+  after: Parcels,
+  game_id: Str,
+  player: Str,
+  hand: [Deal],
+  round: Round,
+) -> Bool {
+  every key: (Text, Text, Int) {
+    identical(after.row(key), before.row(key))
+      or (before.row(key) is none
+        and key.0 == game_id
+        and key.1 == player
+        and 1 <= key.2 <= hand.size
+        and after.row(key) is some(stored)
+        and stored.read(private_rows.read_as(player)) is some(dealt)
+        and dealt == Parcel(hand[key.2 - 1], round))
+  }
 }
 
 pub fn State.remove_game(edit self, game_id: Str) {

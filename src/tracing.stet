@@ -1,5 +1,5 @@
-// Answers or refuses a player's request for a way, and proves that the answer is right for the
-// firm. The search itself is in ways.stet, which is given only their contacts.
+// Answers or refuses a player's request for a way, and proves the answer against the firm. The
+// search itself is in ways.stet, which is given only their contacts.
 import error
 import ./chains { is_chain }
 import ./contacts { Contact, contacts, has_held, holders_who_know, uncovered }
