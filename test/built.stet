@@ -1,14 +1,17 @@
-// How the scripts start the built server, sign in to it and wait for it.
+// How the scripts start and stop the built server, and wait for it.
 import exec
-import json { Json }
+import io
 import settings
 import tasks
-import web
 
-data Login is Json { name: Text, password: Text, code: Text? }
-data Session is Json { token: Text }
+// Every account has this one.
+pub const password = "a long password"
 
-const password = "a long password"
+// Puts the files that an earlier build saved where the server will find them.
+pub fn unpack_older_data(files: [(Str, [u8])]) {
+  io.make_folders("data")
+  for (name, bytes) in files { io.save("data/{name}", bytes) }
+}
 
 // Starts the server, and waits until it says that it's ready.
 pub fn start(mailroom: Setting = "mailroom") -> exec.Child {
@@ -28,23 +31,14 @@ pub fn start(mailroom: Setting = "mailroom") -> exec.Child {
   server
 }
 
-// `door` is "join" or "login".
-pub fn enter(door: Str, name: Str, code: Text? = none) -> web.Client {
-  url = settings.url("URL") else panic("URL isn't set")
-  var client = web.Client { site: web.site(url) }
-  session = client.post_json<Session>("/{door}", json.encode(Login { name, password, code }))
-  client.auth = web.bearer_from_secret(session.token, url)
-  client
+pub fn kill(take server: exec.Child) { _ = exec.stop(server, :kill, 0s) }
+
+pub fn stop_cleanly(take server: exec.Child) {
+  if exec.stop(server, :term, 10s) is not :exited(0) { panic("the server didn't stop cleanly") }
 }
 
-pub fn is_refused_login(name: Str) -> Bool {
-  url = settings.url("URL") else panic("URL isn't set")
-  body = json.encode(Login { name, password, code: none })
-  request = web.Request { method: "POST", body: :json(body) }
-  web.Client { site: web.site(url) }.send("/login", request).status() == some(401)
-}
-
-pub fn wait_until<E>(problem: Literal, is_done: fn() -> Bool fails E) {
+// Asks again and again, and panics with this problem if 30 seconds go by.
+pub fn poll<E>(problem: Literal, is_done: fn() -> Bool fails E) {
   deadline = Clock.monotonic() + 30s
   while not is_done() {
     if Clock.monotonic() > deadline { panic(problem) }

@@ -2,54 +2,33 @@
 //
 // The program of commit 4cb7904 saved before_invitations/, with its firm cut down to eight people.
 // Dee signed up with no code, and then she and the mailroom joined a game.
-import exec
-import io
 import json { Json }
 import web
-import ./built { enter, start, wait_until }
+import ./api { address, log_in, newest_game, open_game, parcels, ranked_names }
+import ./built { kill, poll, start, stop_cleanly, unpack_older_data }
 
-data Game is Json { id: Text }
-data Games is Json { games: List<Game> }
-data Card { id: Int }
-data Acquaintance { person: Card }
-
-data Parcel is Json {
-  number: Int,
-  description: Text,
-  holder: Card,
-  acquaintances: List<Acquaintance>,
-  addressed_to: Int?,
-}
-
-data Hand is Json { parcels: List<Parcel> }
-data Standing { name: Text }
-data Standings is Json { standings: List<Standing> }
 data Refusal is Json { error: Text }
 
 const old_files = embed "before_invitations/"
 
 // `dealt` is each parcel's holder and description, as the old program showed them.
 fn check_hand(player: web.Client, game: Str, dealt: List<(Int, Text)>) {
-  parcels = player.get_json<Hand>("/games/{game}/parcels").parcels
-  if parcels.map(parcel => (parcel.holder.id, parcel.description)) != dealt {
+  hand = parcels(player, game)
+  if hand.map(parcel => (parcel.holder.id, parcel.description)) != dealt {
     panic("a hand isn't as it was dealt")
   }
 
-  for parcel in parcels {
-    to = parcel.acquaintances[0].person.id
-    request = web.Request { method: "PUT", body: :json(json.object().put("to", to).finish()) }
-    reply = player.request("/games/{game}/parcels/{parcel.number}/address", request)
-    if reply.parse_json<Parcel>().addressed_to != to { panic("a parcel wasn't addressed") }
+  for parcel in hand {
+    address(player, game, parcel, parcel.acquaintances[0].person.id)
   }
 }
 
 fn main() {
-  io.make_folders("data")
-  for (name, bytes) in old_files { io.save("data/{name}", bytes) }
+  unpack_older_data(old_files)
   var server = start()
 
-  (dee, mailroom) = (enter("login", "dee"), enter("login", "mailroom"))
-  game = dee.get_json<Games>("/games").games[0].id
+  (dee, mailroom) = (log_in("dee"), log_in("mailroom"))
+  game = newest_game(dee).id
   check_hand(dee, game, [
     (3, "A proofreader in Stationery on floor 1, who is in the quiz club."),
     (3, "A typist in Accounts on floor 8, who is in the film club."),
@@ -60,7 +39,7 @@ fn main() {
   ])
 
   // Even where it's seated, the mailroom isn't told `already_joined`.
-  for id in [game, mailroom.post_json<Game>("/games", `{"name":"New post"}`).id] {
+  for id in [game, open_game(mailroom, `{"name":"New post"}`)] {
     :response(reply) =
       mailroom.send("/games/{id}/players", web.Request { method: "POST" }) else panic("no reply")
     if reply.status != 403 or json.decode<Refusal>(reply.body).error != "mailroom_cannot_play" {
@@ -69,11 +48,8 @@ fn main() {
   }
 
   // Its hand goes when it's replaced.
-  _ = exec.stop(server, :kill, 0s)
+  kill(server)
   server = start("post")
-  wait_until("a replaced mailroom kept its seat", () => {
-    dee.get_json<Standings>("/games/{game}/standings").standings == [Standing { name: "dee" }]
-  })
-
-  if exec.stop(server, :term, 10s) is not :exited(0) { panic("the server didn't stop cleanly") }
+  poll("a replaced mailroom kept its seat", () => ranked_names(dee, game) == ["dee"])
+  stop_cleanly(server)
 }

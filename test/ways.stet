@@ -1,22 +1,15 @@
 // Asks the built server for ways, after six parcels have wandered through the longest game.
-import exec
 import json { Json }
 import web
-import ./built { enter, start }
+import ./api { Card, Parcel, address, call_round, join, log_in, open_game, parcels, sign_up }
+import ./built { start, stop_cleanly }
 
-data Invitation is Json { code: Text }
-data Game is Json { id: Text }
-data Card { id: Int }
-data Acquaintance { person: Card, hold: Int }
-data Parcel { number: Int, status: Text, holder: Card, acquaintances: List<Acquaintance> }
-data Hand is Json { parcels: List<Parcel> }
 data Contact { person: Card, known_by: List<Int> }
 data Contacts is Json { contacts: List<Contact> }
 data Way is Json { way: List<Card>? }
 
 fn traveling(player: web.Client, game: Str) -> List<Parcel> {
-  hand = player.get_json<Hand>("/games/{game}/parcels")
-  hand.parcels.filter(parcel => parcel.status == "traveling")
+  parcels(player, game).filter(parcel => parcel.status == "traveling")
 }
 
 // Makes all but the last round, sending each parcel to someone new and idle where it can.
@@ -27,21 +20,19 @@ fn wander(mailroom: web.Client, player: web.Client, game: Str) {
       holders.add(parcel.holder.id)
       next = parcel.acquaintances.min_by(other => (holders.has(other.person.id), other.hold))
         else panic("everyone knows someone")
-      body = json.object().put("to", next.person.id).finish()
-      request = web.Request { method: "PUT", body: :json(body) }
-      _ = player.request("/games/{game}/parcels/{parcel.number}/address", request)
+      address(player, game, parcel, next.person.id)
     }
 
-    _ = mailroom.post_json<Game>("/games/{game}/rounds", json.object().put("round", round).finish())
+    call_round(mailroom, game, round)
   }
 }
 
 fn main() {
-  var server = start()
-  mailroom = enter("login", "mailroom")
-  ann = enter("join", "ann", mailroom.post_json<Invitation>("/invitations", `{"name":"ann"}`).code)
-  game = mailroom.post_json<Game>("/games", `{"name":"Long","parcels":6,"rounds":200}`).id
-  _ = ann.post_json<Hand>("/games/{game}/players", `{}`)
+  server = start()
+  mailroom = log_in("mailroom")
+  ann = sign_up(mailroom, "ann")
+  game = open_game(mailroom, `{"name":"Long","parcels":6,"rounds":200}`)
+  _ = join(ann, game)
   wander(mailroom, ann, game)
 
   contacts = ann.get_json<Contacts>("/games/{game}/contacts").contacts
@@ -65,5 +56,5 @@ fn main() {
     }
   }
 
-  if exec.stop(server, :term, 10s) is not :exited(0) { panic("the server didn't stop cleanly") }
+  stop_cleanly(server)
 }
