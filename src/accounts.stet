@@ -2,8 +2,8 @@
 import error
 import server/account
 import server/http { Anyone, NoLimit, Request, Response, SignedIn, Staff }
-import server/members
-import server/saved_state { Draft }
+import server/members { Member }
+import server/saved_state { Draft, Tx }
 import server/verbs { Verbs }
 import ./invitations
 import ./names { name_in, name_key }
@@ -38,19 +38,31 @@ pub fn set_up_mailroom() {
         return tx.rollback()
       }
 
-      for member in tx.members.list().items {
-        if member.role < mailroom_role { continue }
-        state.mailroom_names.put(name_key(member.name), ())
-
-        // In older data, an earlier mailroom's name may still have a code too.
-        state.invitations.remove(name_key(member.name))
-        if member.id == newest.id { continue }
-
-        // No mailroom outranks another, but whoever starts the server does.
-        members.remove_account(edit tx, member.id, members.allowed_by_app(), database)
+      use_up_name(edit state, newest.name)
+      for earlier in other_mailrooms(tx, newest.id) {
+        retire_mailroom(edit state, edit tx, earlier)
       }
     },
   )
+}
+
+// No later mailroom can have this name, and any unused code for it is canceled.
+fn use_up_name(edit state: State, name: Str) {
+  state.mailroom_names.put(name_key(name), ())
+  state.invitations.remove(name_key(name))
+}
+
+// Only older data can have more than one.
+fn other_mailrooms(tx: Tx, newest_id: Str) -> List<Member> {
+  tx.members.list().items.filter(member => member.role >= mailroom_role and member.id != newest_id)
+}
+
+fn retire_mailroom(edit state: State, edit tx: Tx, mailroom: Member) {
+  // An older build may not have recorded its name, or canceled that name's code.
+  use_up_name(edit state, mailroom.name)
+
+  // No mailroom outranks another, but whoever starts the server does.
+  members.remove_account(edit tx, mailroom.id, members.allowed_by_app(), database)
 }
 
 // server/members limits these two itself, and a code is too long to guess. Give any other route
