@@ -28,6 +28,7 @@ test "only the mailroom pauses or resumes a game, while it lasts" with scenarios
       reply = mailroom.call(method, "{game}/pause", "")
       expect reply.status() == 200 and reply.body == ann.get("/games").json_at("games.0")
       expect reply.json_at("paused") == "{method == "PUT"}"
+      expect mailroom.call(method, "{game}/pause", "").body == reply.body
     }
 
     for round in 1..=20 { _ = call_round(mailroom, game, round) }
