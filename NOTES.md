@@ -37,7 +37,8 @@ These are the rules that neither SPEC.md nor README.md gives.
 - A parcel's first holder never sits on it, so rivals start alike. But the people along their
   chains may be more or less busy.
 - One player's parcels are for different people, but rivals may happen to share a recipient.
-- A late joiner's rounds are counted from when they joined, and they aren't promised time to deliver.
+- A late joiner's rounds are counted from when they joined, and they aren't promised time to
+  deliver.
 - A parcel that never arrives reveals nothing, even after the game.
 - A stranger gets the same refusal as someone who doesn't exist, both as an address and as the end
   of a way.
